@@ -1,0 +1,16 @@
+// What the user asks of every string.
+
+// Some symbols, and the rules about them. A symbol is any text, such as a character or a word.
+// One that's in several classes counts toward each, and is no likelier for being listed twice.
+pub data Class {
+  symbols: List<Text>,
+  // The fewest symbols of this class in a string.
+  min_count: Size = 0,
+}
+
+pub data Rules {
+  // The number of symbols in a string.
+  length: Size,
+  // Every symbol of a string comes from one of these.
+  classes: List<Class>,
+}

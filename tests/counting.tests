@@ -1,0 +1,74 @@
+import big { Nat }
+import random
+import randomstrings { Class, Generator, Rules, characters }
+import ./model
+
+fn all_strings(generator: Generator) -> List<Text> {
+  var found = List<Text>()
+  while generator.string_at(Nat.from_u64(u64(found.size))) is some(text) { found.push(text) }
+  found.sorted()
+}
+
+fn expect_model_agrees(rules: Rules) {
+  valid = model.valid_strings(rules)
+  if valid.is_empty() {
+    expect Generator(rules) fails :nothing_allowed
+  } else {
+    generator = Generator(rules)
+    expect generator.total() == Nat.from_u64(u64(valid.size))
+    expect all_strings(generator) == valid
+  }
+}
+
+// The classes often overlap, and list a symbol twice.
+fn small_rules(edit rng: random.Rng, symbols: [Text]) -> Rules {
+  classes = List.filled_by(rng.between(1, 3), _ => Class {
+    symbols: List.filled_by(rng.between(1, 4), _ => symbols[rng.below(symbols.size)]),
+    min_count: rng.below(3),
+  })
+
+  Rules { length: rng.between(1, 5), classes }
+}
+
+test "each valid code has one number, and nothing else has any" (seed: Int) {
+  var rng = random.new(seed)
+  for _ in 0..5 {
+    expect_model_agrees(small_rules(edit rng, characters("abcé")))
+  }
+}
+
+test "a count too large for a machine word is exact" {
+  letters = Class { symbols: characters("abcdefghijklmnopqrstuvwxyz"), min_count: 1 }
+  digits = Class { symbols: characters("0123456789"), min_count: 1 }
+
+  // This is 36^30 - 26^30 - 10^30.
+  total = Generator(Rules { length: 30, classes: [letters, digits] }).total()
+  expect "{total}" == "48870864781787971743403493652744987894140108800"
+}
+
+test "rules that allow nothing are refused" {
+  digits = Class { symbols: characters("01"), min_count: 3 }
+  expect Generator(Rules { length: 2, classes: [digits] }) fails :nothing_allowed
+  expect Generator(Rules { length: 2, classes: [] }) fails :nothing_allowed
+
+  empty = Class { symbols: [], min_count: 1 }
+  expect Generator(Rules { length: 4, classes: [digits, empty] }) fails :nothing_allowed
+}
+
+test "minimum counts that can't fit are refused without a search of their combinations" {
+  classes = List.filled_by(40, at => Class { symbols: ["<{at}>"], min_count: 1 })
+  expect Generator(Rules { length: 39, classes }) fails :nothing_allowed
+
+  huge = List.filled(200, Class { symbols: ["a"], min_count: 1 << 56 })
+  expect Generator(Rules { length: 9, classes: huge }) fails :nothing_allowed
+}
+
+test "an empty symbol is refused" {
+  expect Generator(Rules { length: 2, classes: [Class { symbols: ["a", ""] }] }) fails :empty_symbol
+}
+
+test "a length of 0 allows just the empty string" {
+  expect all_strings(Generator(Rules { length: 0, classes: [Class { symbols: ["a"] }] })) == [""]
+}
+
+test "a character keeps its accent" { expect characters("ae\u{301}ß") == ["a", "e\u{301}", "ß"] }
