@@ -5,6 +5,7 @@ pub module
 import big { Nat }
 import unicode
 import ./core/alphabet { Alphabet }
+import ./core/ambiguity
 import ./core/rules as core_rules
 import ./core/states
 import ./core/walks { Walks }
@@ -13,12 +14,18 @@ pub type Class = core_rules.Class
 pub type Rules = core_rules.Rules
 
 // Why some rules were refused.
-pub type RulesError = empty_symbol | nothing_allowed
+pub type RulesError =
+  | empty_symbol
+  // Two sequences of symbols spell this text, which would make it likelier than others.
+  | ambiguous(Text)
+  | nothing_allowed
 
 RulesError is Shown {
   fn text(self) -> Text {
     match self {
       :empty_symbol => "a class has an empty symbol"
+      :ambiguous(text) =>
+        "the symbols spell \"{text}\" in two ways, so use a separator that's in none"
       :nothing_allowed => "no string meets all of the rules"
     }
   }
@@ -31,7 +38,7 @@ pub fn characters(text: Str) -> List<Text> {
 }
 
 // The strings that meet some rules, counted and ready to be drawn.
-pub type Generator { alphabet: Alphabet, walks: Walks }
+pub type Generator { alphabet: Alphabet, separator: Text, walks: Walks }
 
 // Counts the strings that meet `rules`. This is the slow step, so keep the result for later draws.
 pub fn Generator.new(rules: Rules) -> Generator fails RulesError {
@@ -39,10 +46,14 @@ pub fn Generator.new(rules: Rules) -> Generator fails RulesError {
   if rules.classes.any(class => class.symbols.has("")) { fail :empty_symbol }
 
   alphabet = Alphabet.new(rules)
+  if ambiguity.find(alphabet.symbols, rules.separator, rules.length) is some(text) {
+    fail :ambiguous(text)
+  }
+
   walks = Walks.new(states.graph(rules, alphabet), rules.length)
   if walks.total().is_zero() { fail :nothing_allowed }
 
-  Generator { alphabet, walks }
+  Generator { alphabet, separator: rules.separator, walks }
 }
 
 // Returns the exact number of strings that meet the rules.
@@ -55,5 +66,5 @@ pub fn Generator.string_at(self, number: Nat) -> Text? {
 }
 
 fn Generator.spell(self, number: Nat) -> Text {
-  @alphabet.spell(@walks.labels(@walks.at(number))).join("")
+  @alphabet.spell(@walks.labels(@walks.at(number))).join(@separator)
 }

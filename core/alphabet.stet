@@ -5,7 +5,7 @@ import ./rules { Rules }
 // The symbols with the `size` labels from `start` on. `is_in` has an item for each class.
 pub data Group { start: Size, size: Size, is_in: List<Bool> }
 
-pub type Alphabet { symbols: List<Text>, pub readonly groups: List<Group> }
+pub type Alphabet { pub readonly symbols: List<Text>, pub readonly groups: List<Group> }
 
 pub fn Alphabet.new(rules: Rules) -> Alphabet {
   classes_of = memberships(rules)

@@ -13,4 +13,6 @@ pub data Rules {
   length: Size,
   // Every symbol of a string comes from one of these.
   classes: List<Class>,
+  // What goes between two symbols, such as the "-" in a passphrase.
+  separator: Text = "",
 }

@@ -11,7 +11,9 @@ fn all_strings(generator: Generator) -> List<Text> {
 
 fn expect_model_agrees(rules: Rules) {
   valid = model.valid_strings(rules)
-  if valid.is_empty() {
+  if model.is_ambiguous(rules) {
+    expect Generator(rules) fails :ambiguous(_)
+  } else if valid.is_empty() {
     expect Generator(rules) fails :nothing_allowed
   } else {
     generator = Generator(rules)
@@ -34,6 +36,14 @@ test "each valid code has one number, and nothing else has any" (seed: Int) {
   var rng = random.new(seed)
   for _ in 0..5 {
     expect_model_agrees(small_rules(edit rng, characters("abcé")))
+  }
+}
+
+test "each valid passphrase has one number, and nothing else has any" (seed: Int) {
+  var rng = random.new(seed)
+  for separator in ["", "-", "a", "--"] {
+    rules = small_rules(edit rng, ["a", "b", "ab", "ba", "a-b", "b-", "bé"])
+    expect_model_agrees(Rules { ..rules, separator })
   }
 }
 

@@ -6,7 +6,13 @@ import randomstrings { Rules }
 // Returns the text of each valid sequence of symbols, sorted.
 pub fn valid_strings(rules: Rules) -> List<Text> {
   valid = sequences(rules).filter(symbols => is_valid(rules, symbols))
-  valid.map(symbols => symbols.join("")).sorted()
+  valid.map(symbols => symbols.join(rules.separator)).sorted()
+}
+
+// Returns whether two sequences of symbols, valid or not, have the same text.
+pub fn is_ambiguous(rules: Rules) -> Bool {
+  texts = sequences(rules).map(symbols => symbols.join(rules.separator))
+  Set.of(texts).size < texts.size
 }
 
 fn sequences(rules: Rules) -> List<List<Text>> {

@@ -1,0 +1,41 @@
+import random
+import randomstrings { Class, Generator, Rules }
+import ./model
+
+fn phrases(words: [Text], separator: Str, length: Size) -> Rules {
+  Rules { length, classes: [Class { symbols: words }], separator }
+}
+
+test "words that run together in two ways are refused, with an example" {
+  words: List<Text> = ["car", "carpet", "pets", "s"]
+  expect Generator(phrases(words, "", 2)) fails :ambiguous("carpets")
+  expect "{Generator(phrases(words, "-", 2)).total()}" == "16"
+}
+
+test "a word may contain the separator, unless that makes a second reading" {
+  expect "{Generator(phrases(["t-shirt", "yo-yo", "shirt"], "-", 3)).total()}" == "27"
+  expect Generator(phrases(["yo-yo", "yo"], "-", 2)) fails :ambiguous("yo-yo-yo")
+}
+
+test "a second reading only matters if it has as many symbols" {
+  words: List<Text> = ["sun", "flower", "sunflower"]
+  expect "{Generator(phrases(words, "", 2)).total()}" == "9"
+  expect Generator(phrases(words, "", 3)) fails :ambiguous(_)
+}
+
+test "symbols are refused exactly when two sequences spell one text" (seed: Int) {
+  var rng = random.new(seed)
+  pieces: List<Text> = ["a", "é"]
+  for separator in ["", "a", "aé"] {
+    words = List.filled_by(rng.between(2, 4), _ => {
+      List.filled_by(rng.between(1, 4), _ => pieces[rng.below(2)]).join("")
+    })
+
+    rules = phrases(words, separator, rng.between(0, 5))
+    if model.is_ambiguous(rules) {
+      expect Generator(rules) fails :ambiguous(_)
+    } else {
+      expect Generator(rules) succeeds
+    }
+  }
+}
