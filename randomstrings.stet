@@ -7,11 +7,13 @@ import unicode
 import ./core/alphabet { Alphabet }
 import ./core/ambiguity
 import ./core/rules as core_rules
+import ./core/sampling
 import ./core/states
 import ./core/walks { Walks }
 
 pub type Class = core_rules.Class
 pub type Rules = core_rules.Rules
+pub type SourceError = sampling.SourceError
 
 // Why some rules were refused.
 pub type RulesError =
@@ -58,6 +60,15 @@ pub fn Generator.new(rules: Rules) -> Generator fails RulesError {
 
 // Returns the exact number of strings that meet the rules.
 pub fn Generator.total(self) -> Nat { @walks.total() }
+
+// Returns one of the valid strings, each equally likely if the bytes are fair.
+//
+// `random_bytes` returns as many bytes as it's asked for, as `size => Random.bytes(size)` does. It
+// may be called several times, and if it fails, so does the draw.
+pub fn Generator.draw<E>(self, random_bytes: fn(Size) -> List<u8> fails E) -> Text
+    fails SourceError | E {
+  @spell(sampling.below(@total(), random_bytes))
+}
 
 // Returns the string that has this number, or none unless the number is below the total. Each
 // string has one number. The order is the same for the same rules, but it isn't alphabetical.

@@ -1,0 +1,70 @@
+import random
+import randomstrings { Class, Generator, Rules, SourceError, characters }
+import ./model
+
+data OutOfBytes {}
+
+fn next_bytes(edit supply: List<u8>, size: Size) -> List<u8> fails OutOfBytes {
+  if supply.size < size { fail OutOfBytes {} }
+  supply.split_off(supply.size - size)
+}
+
+// Letters and at least one digit.
+fn codes(length: Size) -> Rules {
+  Rules {
+    length,
+    classes: [Class { symbols: characters("abc") }, Class { symbols: ["1", "2"], min_count: 1 }],
+  }
+}
+
+// Runs `draw` on every supply of `size` bytes, and counts its results. Only the runs for which the
+// supply is enough are counted.
+fn tally(size: Size, draw: fn(edit List<u8>) -> Text?) -> Map<Text, Int> {
+  var times = Map<Text, Int>()
+  for bits in 0..1 << (8 * size) {
+    var supply = copy u16(bits).le_bytes()[..size]
+    if draw(edit supply) is some(text) { times.increment(text) }
+  }
+
+  times
+}
+
+test "over all possible bytes, every valid string is drawn equally often" {
+  set_time_limit(120s)
+
+  // There are 2, 16, 98 and 544 strings. With two bytes, 98 gets a second attempt.
+  (length, size) = each((1, 1), (2, 1), (3, 1), (3, 2), (4, 2))
+  generator = Generator(codes(length))
+  times = tally(size, (edit supply) => {
+    generator.draw(wanted => next_bytes(edit supply, wanted)) catch OutOfBytes(_) { none }
+  })
+
+  expect times.keys().sorted() == model.valid_strings(codes(length))
+  expect Set.of(times.values()).size == 1
+}
+
+test "the random bits reach every position of a long code" {
+  generator = Generator(codes(60))
+  var rng = random.new(1)
+  drawn = List.filled_by(100, _ => generator.draw(size => rng.bytes(size)))
+  for at in 0..60 { expect Set.of(drawn.map(code => code[at])).size == 5 }
+}
+
+test "the only valid string takes no random bytes" {
+  generator = Generator(Rules { length: 3, classes: [Class { symbols: ["z"] }] })
+  expect generator.draw(_ => panic("asked for bytes")) == "zzz"
+}
+
+test "a source's own failure reaches the caller" {
+  var supply = List<u8>()
+  expect Generator(codes(3)).draw(size => next_bytes(edit supply, size)) fails OutOfBytes {}
+}
+
+test "a source that returns too few bytes, or too many, is refused" {
+  extra = each(-1, 1)
+  expect Generator(codes(9)).draw(size => List.filled(size + extra, 0)) fails SourceError.wrong_size
+}
+
+test "a source that's stuck out of range doesn't hang the draw" {
+  expect Generator(codes(3)).draw(size => List.filled(size, 255)) fails SourceError.stuck
+}
