@@ -33,6 +33,15 @@ RulesError is Shown {
   }
 }
 
+// A batch was refused, since the rules allow only `total` strings.
+pub data TooFewStrings { total: Nat, requested: Size }
+
+TooFewStrings is Shown {
+  fn text(self) -> Text {
+    "{@requested} strings were requested, but the rules allow only {@total}"
+  }
+}
+
 // Returns a symbol for each character that a person sees in `text`, so an accent stays with its
 // letter.
 pub fn characters(text: Str) -> List<Text> {
@@ -68,6 +77,19 @@ pub fn Generator.total(self) -> Nat { @walks.total() }
 pub fn Generator.draw<E>(self, random_bytes: fn(Size) -> List<u8> fails E) -> Text
     fails SourceError | E {
   @spell(sampling.below(@total(), random_bytes))
+}
+
+// Returns `count` different valid strings. If the bytes are fair, every such batch is equally
+// likely, in every order. It knows nothing of earlier batches, so it may share strings with them.
+pub fn Generator.draw_batch<E>(
+  self,
+  count: Size,
+  random_bytes: fn(Size) -> List<u8> fails E,
+) -> List<Text> fails TooFewStrings | SourceError | E {
+  total = @total()
+  if total.compare(Nat.from_u64(u64(count))) < 0 { fail TooFewStrings { total, requested: count } }
+
+  sampling.distinct_below(total, count, random_bytes).map(number => @spell(number))
 }
 
 // Returns the string that has this number, or none unless the number is below the total. Each

@@ -41,3 +41,33 @@ pub fn below<E>(bound: Nat, random_bytes: fn(Size) -> List<u8> fails E) -> Nat
 
   fail SourceError.stuck
 }
+
+// Returns `count` different numbers below `bound`, which is at least `count`. Every such list, in
+// every order, is equally likely. No number is drawn twice, so even taking all of them is quick.
+pub fn distinct_below<E>(
+  bound: Nat,
+  count: Size,
+  random_bytes: fn(Size) -> List<u8> fails E,
+) -> List<Nat> fails SourceError | E {
+  var deck = Deck { size: bound, moved: Map() }, numbers = List<Nat>()
+  for _ in 0..count {
+    numbers.push(deck.swap_remove(below(deck.size, random_bytes)))
+  }
+
+  numbers
+}
+
+// The numbers that haven't been drawn, as in a Fisher-Yates shuffle. There may be too many to list,
+// so each position below `size` holds its own number, unless `moved` says otherwise.
+type Deck { size: Nat, moved: Map<Nat, Nat> }
+
+fn Deck.at(self, position: Nat) -> Nat { @moved.get(position) else position }
+
+// Takes out the number at a position, and moves the last one into its place.
+fn Deck.swap_remove(edit self, position: Nat) -> Nat {
+  number = @at(position)
+  last = @size.checked_sub(Nat.from_u64(1)) else panic("the deck isn't empty")
+  @moved[position] = @at(last)
+  @size = last
+  number
+}

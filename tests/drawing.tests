@@ -1,5 +1,5 @@
 import random
-import randomstrings { Class, Generator, Rules, SourceError, characters }
+import randomstrings { Class, Generator, Rules, SourceError, TooFewStrings, characters }
 import ./model
 
 data OutOfBytes {}
@@ -67,4 +67,56 @@ test "a source that returns too few bytes, or too many, is refused" {
 
 test "a source that's stuck out of range doesn't hang the draw" {
   expect Generator(codes(3)).draw(size => List.filled(size, 255)) fails SourceError.stuck
+}
+
+test "over all possible bytes, every batch is drawn equally often, in every order" {
+  set_time_limit(120s)
+
+  generator = Generator(Rules { length: 1, classes: [Class { symbols: characters("abcde") }] })
+  times = tally(2, (edit supply) => {
+    batch = generator.draw_batch(2, size => next_bytes(edit supply, size)) catch OutOfBytes(_) {
+      return none
+    }
+
+    batch.join("")
+  })
+
+  expect times.size == 5 * 4 and times.all((pair, _) => pair[0] != pair[1])
+  expect Set.of(times.values()).size == 1
+}
+
+test "each way to choose positions gives its own order of a full batch" {
+  generator = Generator(Rules { length: 1, classes: [Class { symbols: characters("abcde") }] })
+  var orders = Set<Text>()
+  for n in 0..120 {
+    var supply: List<u8> = [u8(n % 2), u8(n / 2 % 3), u8(n / 6 % 4), u8(n / 24)]
+    batch = generator.draw_batch(5, size => next_bytes(edit supply, size))
+    expect batch.sorted() == characters("abcde")
+    orders.add(batch.join(""))
+  }
+
+  expect orders.size == 120
+}
+
+test "a batch has as many valid strings as were requested, all different" (seed: Int, count: u8) {
+  var rng = random.new(seed)
+  valid = Set.of(model.valid_strings(codes(4)))
+  batch = Generator(codes(4)).draw_batch(count, size => rng.bytes(size))
+  expect batch.size == count and Set.of(batch).size == count
+  expect batch.all(code => valid.has(code))
+}
+
+test "a batch can take every valid string, even from a source that repeats itself" {
+  batch = Generator(codes(4)).draw_batch(544, size => List.filled(size, 0))
+  expect batch.sorted() == model.valid_strings(codes(4))
+}
+
+test "a batch that's too large is refused before any bytes are used" {
+  generator = Generator(codes(2))
+  expect generator.draw_batch(17, _ => panic("asked for bytes")) fails TooFewStrings {
+    requested: 17,
+    ..,
+  }
+
+  expect generator.draw_batch(0, _ => panic("asked for bytes")) == []
 }
