@@ -6,6 +6,9 @@ pub data Class {
   symbols: List<Text>,
   // The fewest symbols of this class in a string.
   min_count: Size = 0,
+  // The most symbols of this class in a row. With 0, they never appear, even by way of another
+  // class.
+  max_run: Size? = none,
 }
 
 pub data Rules {
@@ -15,4 +18,6 @@ pub data Rules {
   classes: List<Class>,
   // What goes between two symbols, such as the "-" in a passphrase.
   separator: Text = "",
+  // The most times in a row that any one symbol appears. With 1, neighbors always differ.
+  max_repeat: Size? = none,
 }

@@ -10,20 +10,38 @@ import ./walks { Edge, Node }
 data State {
   // For each class, how many more of its symbols the string needs.
   missing: List<Size>,
+  // For each class, how many of its symbols the string ends with, or 0 if that can't matter.
+  runs: List<Size>,
+  // None at the start, and wherever repeats can't matter.
+  repeat: Repeat? = none,
 }
+
+// The string ends with one symbol, so many `times` in a row. It's from the group at `group_start`.
+data Repeat { group_start: Size, times: Size }
+
+// Some labels of one group, each of which leaves the string ending with its symbol so many `times`.
+data Move { first_label: Size, width: Size, times: Size }
 
 // Returns the states that a string can be in, in the order of a breadth-first search.
 pub fn graph(rules: Rules, alphabet: Alphabet) -> List<Node> {
   var search = Search { length: rules.length, most_per_symbol: most_per_symbol(rules, alphabet) }
-  search.add(State { missing: rules.classes.map(class => class.min_count) }, 0)
+  search.add(State.start(rules), 0)
 
   var at = 0
   while at < search.nodes.size and search.nodes[at].depth < rules.length {
     state = search.states[at]
     depth = search.nodes[at].depth + 1
     for group in alphabet.groups {
-      target = search.node_for(state.after(group), depth) else continue
-      search.nodes[at].edges.push(Edge { first_label: group.start, width: group.size, target })
+      for move in state.moves(group) {
+        if move.width == 0 { continue }
+        next = state.after(group, move.times, rules) else continue
+        target = search.node_for(next, depth) else continue
+        search.nodes[at].edges.push(Edge {
+          first_label: move.first_label,
+          width: move.width,
+          target,
+        })
+      }
     }
 
     at += 1
@@ -32,13 +50,51 @@ pub fn graph(rules: Rules, alphabet: Alphabet) -> List<Node> {
   search.nodes
 }
 
-fn State.after(self, group: Group) -> State {
-  var missing = @missing
-  for at, is_in in group.is_in {
-    if is_in and missing[at] > 0 { missing[at] -= 1 }
+fn State.start(rules: Rules) -> State {
+  State {
+    missing: rules.classes.map(class => class.min_count),
+    runs: List.filled(rules.classes.size, 0),
+  }
+}
+
+// Splits a group's labels into the one that repeats the last symbol, if any, and the others.
+fn State.moves(self, group: Group) -> [Move; 2] {
+  times = if @repeat is some(last) and last.group_start == group.start { last.times } else { 0 }
+  repeating = min(times, 1)
+  [
+    Move { first_label: group.start, width: repeating, times: times + 1 },
+    Move { first_label: group.start + repeating, width: group.size - repeating, times: 1 },
+  ]
+}
+
+// Returns the state after one more symbol of `group`, which has then appeared so many `times` in a
+// row. Returns none if that breaks a rule.
+fn State.after(self, group: Group, times: Size, rules: Rules) -> State? {
+  var next = self
+  if breakable(rules.max_repeat, rules.length) is some(limit) {
+    if times > limit { return none }
+    next.repeat = Repeat { group_start: group.start, times }
   }
 
-  State { missing }
+  for at, class in rules.classes {
+    if not group.is_in[at] {
+      next.runs[at] = 0
+      continue
+    }
+
+    if next.missing[at] > 0 { next.missing[at] -= 1 }
+    if breakable(class.max_run, rules.length) is some(limit) {
+      if next.runs[at] == limit { return none }
+      next.runs[at] += 1
+    }
+  }
+
+  next
+}
+
+// Returns a limit on runs, unless strings are too short to break it. It would only add states.
+fn breakable(limit: Size?, length: Size) -> Size? {
+  if (try limit) < length { limit } else { none }
 }
 
 // Returns the most minimum counts that one symbol can help to meet.

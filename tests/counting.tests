@@ -27,9 +27,15 @@ fn small_rules(edit rng: random.Rng, symbols: [Text]) -> Rules {
   classes = List.filled_by(rng.between(1, 3), _ => Class {
     symbols: List.filled_by(rng.between(1, 4), _ => symbols[rng.below(symbols.size)]),
     min_count: rng.below(3),
+    max_run: small_limit(edit rng),
   })
 
-  Rules { length: rng.between(1, 5), classes }
+  Rules { length: rng.between(1, 5), classes, max_repeat: small_limit(edit rng) }
+}
+
+fn small_limit(edit rng: random.Rng) -> Size? {
+  limits: [Size?; 12] = [none, none, none, none, none, 0, 1, 1, 2, 2, 3, 4]
+  limits[rng.below(limits.size)]
 }
 
 test "each valid code has one number, and nothing else has any" (seed: Int) {
@@ -56,10 +62,31 @@ test "a count too large for a machine word is exact" {
   expect "{total}" == "48870864781787971743403493652744987894140108800"
 }
 
+test "limits on runs and on repeats hold together" {
+  letters = Class { symbols: characters("abc"), max_run: each(1..5) }
+  digits = Class { symbols: characters("12"), min_count: 2, max_run: 2 }
+  expect_model_agrees(Rules { length: 5, classes: [letters, digits], max_repeat: each(1..3) })
+}
+
+test "a long word list with a limit on repeats is counted exactly" {
+  words = Class { symbols: List.filled_by(7776, n => "w{n}") }
+  generator = Generator(Rules { length: 6, classes: [words], separator: " ", max_repeat: 1 })
+  expect generator.total() == Nat.from_u64(7775).pow(5).mul(Nat.from_u64(7776))
+}
+
+test "a class with a run of 0 removes its symbols from the others" {
+  look_alikes = Class { symbols: characters("0O"), max_run: 0 }
+  rules = Rules { length: 1, classes: [Class { symbols: characters("0O2A") }, look_alikes] }
+  expect all_strings(Generator(rules)) == ["2", "A"]
+}
+
 test "rules that allow nothing are refused" {
   digits = Class { symbols: characters("01"), min_count: 3 }
   expect Generator(Rules { length: 2, classes: [digits] }) fails :nothing_allowed
   expect Generator(Rules { length: 2, classes: [] }) fails :nothing_allowed
+
+  runs = Class { ..digits, max_run: 3 }
+  expect Generator(Rules { length: 4, classes: [runs] }) fails :nothing_allowed
 
   empty = Class { symbols: [], min_count: 1 }
   expect Generator(Rules { length: 4, classes: [digits, empty] }) fails :nothing_allowed

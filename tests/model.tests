@@ -28,7 +28,19 @@ fn sequences(rules: Rules) -> List<List<Text>> {
 fn is_valid(rules: Rules, symbols: [Text]) -> Bool {
   for class in rules.classes {
     if symbols.count(symbol => class.symbols.has(symbol)) < class.min_count { return false }
+    if has_run_over(class.max_run, symbols, run => run.all(symbol => class.symbols.has(symbol))) {
+      return false
+    }
   }
 
-  true
+  not has_run_over(rules.max_repeat, symbols, run => Set.of(run).size == 1)
+}
+
+fn has_run_over(limit: Size?, symbols: [Text], is_run: fn([Text]) -> Bool) -> Bool {
+  most = limit else return false
+  for start in 0..symbols.size - most {
+    if is_run(symbols[start..start + most + 1]) { return true }
+  }
+
+  false
 }
