@@ -18,6 +18,7 @@ pub type SourceError = sampling.SourceError
 // Why some rules were refused.
 pub type RulesError =
   | empty_symbol
+  | empty_fragment
   // Two sequences of symbols spell this text, which would make it likelier than others.
   | ambiguous(Text)
   | nothing_allowed
@@ -26,6 +27,7 @@ RulesError is Shown {
   fn text(self) -> Text {
     match self {
       :empty_symbol => "a class has an empty symbol"
+      :empty_fragment => "a forbidden fragment is empty, and every string contains that"
       :ambiguous(text) =>
         "the symbols spell \"{text}\" in two ways, so use a separator that's in none"
       :nothing_allowed => "no string meets all of the rules"
@@ -55,6 +57,7 @@ pub type Generator { alphabet: Alphabet, separator: Text, walks: Walks }
 pub fn Generator.new(rules: Rules) -> Generator fails RulesError {
   // An empty symbol would make a string shorter than it was meant to be.
   if rules.classes.any(class => class.symbols.has("")) { fail :empty_symbol }
+  if rules.forbidden.has("") { fail :empty_fragment }
 
   alphabet = Alphabet.new(rules)
   if ambiguity.find(alphabet.symbols, rules.separator, rules.length) is some(text) {

@@ -1,5 +1,7 @@
 // What the user asks of every string.
 
+import unicode
+
 // Some symbols, and the rules about them. A symbol is any text, such as a character or a word.
 // One that's in several classes counts toward each, and is no likelier for being listed twice.
 pub data Class {
@@ -20,4 +22,14 @@ pub data Rules {
   separator: Text = "",
   // The most times in a row that any one symbol appears. With 1, neighbors always differ.
   max_repeat: Size? = none,
+  // Fragments that appear nowhere in the finished text, even across symbols and separators.
+  forbidden: List<Text> = [],
+  // Whether a fragment is forbidden in every mix of upper and lower case. It affects nothing else.
+  ignore_case: Bool = false,
+}
+
+// Returns `text` in the form in which it's searched for fragments. Each character is changed on its
+// own, so a text can be converted in pieces.
+internal fn Rules.search_form(self, text: Str) -> Text {
+  if @ignore_case { unicode.fold_simple(text) } else { text }
 }

@@ -4,6 +4,7 @@
 // go on. Starts that share a state share their completions, which are then counted only once.
 
 import ./alphabet { Alphabet, Group }
+import ./fragments { Context }
 import ./rules { Rules }
 import ./walks { Edge, Node }
 
@@ -14,6 +15,8 @@ data State {
   runs: List<Size>,
   // None at the start, and wherever repeats can't matter.
   repeat: Repeat? = none,
+  // How far the text has got into any forbidden fragment.
+  context: Context = fragments.clear,
 }
 
 // The string ends with one symbol, so many `times` in a row. It's from the group at `group_start`.
@@ -32,9 +35,10 @@ pub fn graph(rules: Rules, alphabet: Alphabet) -> List<Node> {
     state = search.states[at]
     depth = search.nodes[at].depth + 1
     for group in alphabet.groups {
+      context = alphabet.context_after(state.context, group) else continue
       for move in state.moves(group) {
         if move.width == 0 { continue }
-        next = state.after(group, move.times, rules) else continue
+        next = state.after(group, move.times, context, rules) else continue
         target = search.node_for(next, depth) else continue
         search.nodes[at].edges.push(Edge {
           first_label: move.first_label,
@@ -69,8 +73,8 @@ fn State.moves(self, group: Group) -> [Move; 2] {
 
 // Returns the state after one more symbol of `group`, which has then appeared so many `times` in a
 // row. Returns none if that breaks a rule.
-fn State.after(self, group: Group, times: Size, rules: Rules) -> State? {
-  var next = self
+fn State.after(self, group: Group, times: Size, context: Context, rules: Rules) -> State? {
+  var next = State { ..self, context }
   if breakable(rules.max_repeat, rules.length) is some(limit) {
     if times > limit { return none }
     next.repeat = Repeat { group_start: group.start, times }

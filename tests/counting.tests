@@ -33,6 +33,15 @@ fn small_rules(edit rng: random.Rng, symbols: [Text]) -> Rules {
   Rules { length: rng.between(1, 5), classes, max_repeat: small_limit(edit rng) }
 }
 
+// Adds a few short fragments, which are made of `letters`.
+fn with_fragments(edit rng: random.Rng, rules: Rules, letters: [Text]) -> Rules {
+  forbidden = List.filled_by(rng.between(1, 4), _ => {
+    List.filled_by(rng.between(2, 4), _ => letters[rng.below(letters.size)]).join("")
+  })
+
+  Rules { ..rules, forbidden, ignore_case: rng.chance(0.5) }
+}
+
 fn small_limit(edit rng: random.Rng) -> Size? {
   limits: [Size?; 12] = [none, none, none, none, none, 0, 1, 1, 2, 2, 3, 4]
   limits[rng.below(limits.size)]
@@ -51,6 +60,42 @@ test "each valid passphrase has one number, and nothing else has any" (seed: Int
     rules = small_rules(edit rng, ["a", "b", "ab", "ba", "a-b", "b-", "bé"])
     expect_model_agrees(Rules { ..rules, separator })
   }
+}
+
+test "codes with forbidden fragments agree with the model" (seed: Int) {
+  var rng = random.new(seed)
+  for _ in 0..5 {
+    rules = small_rules(edit rng, characters("aAbéÉ"))
+    expect_model_agrees(with_fragments(edit rng, rules, characters("aAbé")))
+  }
+}
+
+test "passphrases with forbidden fragments agree with the model" (seed: Int) {
+  var rng = random.new(seed)
+  for separator in ["", "-", "A", "-a"] {
+    rules = Rules { ..small_rules(edit rng, ["a", "b", "ab", "Ba", "a-b", "bb", "c"]), separator }
+    expect_model_agrees(with_fragments(edit rng, rules, characters("ab-")))
+  }
+}
+
+test "a fragment is found across words, and no separator follows the last word" {
+  words = Class { symbols: ["ox", "yak"] }
+  rules = Rules { length: 2, classes: [words], separator: "-" }
+  expect all_strings(Generator(Rules { ..rules, forbidden: ["x-y"] }))
+    == ["ox-ox", "yak-ox", "yak-yak"]
+  expect all_strings(Generator(Rules { ..rules, forbidden: ["x-"] })) == ["yak-ox", "yak-yak"]
+  expect Generator(Rules { ..rules, forbidden: ["-"] }) fails :nothing_allowed
+}
+
+test "a fragment's case matters unless it's ignored" {
+  rules = Rules { length: 2, classes: [Class { symbols: characters("NO") }], forbidden: ["no"] }
+  expect all_strings(Generator(rules)) == ["NN", "NO", "ON", "OO"]
+  expect all_strings(Generator(Rules { ..rules, ignore_case: true })) == ["NN", "ON", "OO"]
+}
+
+test "the number of long strings without 11 is a Fibonacci number" {
+  rules = Rules { length: 200, classes: [Class { symbols: characters("01") }], forbidden: ["11"] }
+  expect "{Generator(rules).total()}" == "734544867157818093234908902110449296423351"
 }
 
 test "a count too large for a machine word is exact" {
@@ -102,6 +147,11 @@ test "minimum counts that can't fit are refused without a search of their combin
 
 test "an empty symbol is refused" {
   expect Generator(Rules { length: 2, classes: [Class { symbols: ["a", ""] }] }) fails :empty_symbol
+}
+
+test "an empty fragment is refused" {
+  rules = Rules { length: 2, classes: [Class { symbols: ["a"] }], forbidden: ["b", ""] }
+  expect Generator(rules) fails :empty_fragment
 }
 
 test "a length of 0 allows just the empty string" {

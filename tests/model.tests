@@ -2,6 +2,7 @@
 // the package.
 
 import randomstrings { Rules }
+import unicode
 
 // Returns the text of each valid sequence of symbols, sorted.
 pub fn valid_strings(rules: Rules) -> List<Text> {
@@ -31,6 +32,12 @@ fn is_valid(rules: Rules, symbols: [Text]) -> Bool {
     if has_run_over(class.max_run, symbols, run => run.all(symbol => class.symbols.has(symbol))) {
       return false
     }
+  }
+
+  text = symbols.join(rules.separator)
+  for fragment in rules.forbidden {
+    if text.contains(fragment) { return false }
+    if rules.ignore_case and unicode.upper(text).contains(unicode.upper(fragment)) { return false }
   }
 
   not has_run_over(rules.max_repeat, symbols, run => Set.of(run).size == 1)
