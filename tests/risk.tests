@@ -1,0 +1,43 @@
+import randomstrings { Class, Generator, Rules }
+
+// There are `symbols` to the power `length` strings.
+fn risk(symbols: Size, length: Size, count: Size) -> F64 {
+  class = Class { symbols: List.filled_by(symbols, n => "<{n}>") }
+  Generator(Rules { length, classes: [class] }).collision_risk(count)
+}
+
+fn is_close(found: F64, expected: F64) -> Bool { (found - expected).abs() <= expected * 1e-11 }
+
+test "the risk agrees with the product worked out to 400 digits" {
+  (symbols, length, count, expected) = each(
+    (365, 1, 2, 0.0027397260273972603),
+    (365, 1, 23, 0.5072972343239854),
+    (365, 1, 100, 0.9999996927510721),
+    (3, 1, 3, 0.7777777777777778),
+    (10, 8, 10_000, 0.39344912125080594),
+    (10, 8, 10_001, 0.39350977633868084),
+    (10, 7, 10_001, 0.993276643370218),
+    (10, 5, 10_001, 1.0),
+    (32, 8, 1_000_000, 0.3653915179871931),
+    (2, 128, 1_000, 1.4678985705893315e-33),
+    (2, 128, 1_000_000, 1.4693664691599209e-27),
+    (10, 310, 100_000, 4.99995e-301),
+  )
+
+  expect is_close(risk(symbols, length, count), expected)
+}
+
+test "fewer than two strings can't collide, and more than there are must" {
+  expect risk(1, 1, 0) == 0.0 and risk(1, 1, 1) == 0.0
+  expect risk(1, 1, 2) == 1.0 and risk(10, 2, 101) == 1.0
+  expect risk(10, 5, 100_000) == 1.0
+}
+
+test "the risk for a huge number of strings takes no time" {
+  // 2^56 strings make about 2^111 pairs.
+  expect is_close(risk(2, 111, 1 << 56), 1.0 - (-1.0).exp())
+}
+
+test "the risk is a probability, and one more string never lowers it" (length: u8, count: u16) {
+  expect 0.0 <= risk(2, length, count) <= risk(2, length, Int(count) + 1) <= 1.0
+}
