@@ -61,7 +61,15 @@ pub fn Walks.labels(self, walk: [Step]) -> List<Size> {
 // Returns the number of ways to finish by one of `edges`, given those from the nodes they lead to.
 fn count_through(edges: [Edge], onward: [Nat]) -> Nat {
   var sum = Nat.zero()
-  for edge in edges { sum = sum.add(count_along(edge, onward)) }
+  for edge in edges {
+    // Forbidden fragments make many edges of one step, and multiplying would take most of the time.
+    sum = if edge.width == 1 {
+      sum.add(onward[edge.target])
+    } else {
+      sum.add(count_along(edge, onward))
+    }
+  }
+
   sum
 }
 
@@ -72,6 +80,11 @@ fn count_along(edge: Edge, onward: [Nat]) -> Nat {
 // Given a completion's number, returns its first step, and leaves in `number` that of the rest.
 fn choose_step(edges: [Edge], onward: [Nat], edit number: Nat) -> Step {
   for at, edge in edges {
+    if edge.width == 1 {
+      number = number.checked_sub(onward[edge.target]) else return Step { edge: at, choice: 0 }
+      continue
+    }
+
     if number.checked_sub(count_along(edge, onward)) is some(beyond) {
       number = beyond
       continue
