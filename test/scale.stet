@@ -1,0 +1,46 @@
+// Counts and draws at the sizes of real use. The totals were worked out separately, in Python.
+
+import randomstrings { Class, Generator, Rules, characters }
+
+// Returns some scrambled letters, which differ for each `n`.
+fn word(n: Size, size: Size) -> Text {
+  var digits = n * 2_654_435_761 % 26.pow(size), text = ""
+  for _ in 0..size {
+    text.push(u8('a') + u8(digits % 26))
+    digits /= 26
+  }
+
+  text
+}
+
+fn try_batch(name: Str, rules: Rules, total: Str, count: Size) {
+  start = Clock.monotonic()
+  generator = Generator(rules)
+  if generator.total().decimal() != total { panic("{name}: counted {generator.total()}") }
+
+  batch = generator.draw_batch(count, size => Random.bytes(size))
+  if Set.of(batch).size != count { panic("{name}: the batch is short, or has a duplicate") }
+  Console.print("{count} {name} in {Clock.monotonic() - start}")
+}
+
+fn main() {
+  forbidden = List.filled_by(500, n => word(n, 3 + n % 4))
+  letters = Class { symbols: characters("ABCDEFGHJKLMNPQRSTUVWXYZ"), max_run: 4 }
+  digits = Class { symbols: characters("23456789"), min_count: 2 }
+  vouchers = Rules {
+    length: 12,
+    classes: [letters, digits],
+    max_repeat: 2,
+    forbidden,
+    ignore_case: true,
+  }
+
+  try_batch("vouchers", vouchers, "428299439235050744", 200_000)
+
+  words = Class { symbols: List.filled_by(7776, n => word(n, 5 + n % 4)) }
+  phrases = Rules { length: 8, classes: [words], separator: "-", max_repeat: 1, forbidden }
+  try_batch("passphrases", phrases, "4997468903778816413697628618752", 50_000)
+
+  pins = Rules { length: 6, classes: [Class { symbols: characters("0123456789") }], max_repeat: 1 }
+  try_batch("PINs, which is all of them,", pins, "590490", 590_490)
+}
