@@ -3,6 +3,8 @@
 // A walk starts at node 0, and has to end at a final node. The walks are numbered from 0 in the
 // order of their first step, then of their second, and so on.
 
+part proofs/walks
+
 import big { Nat }
 
 // An edge stands for `width` parallel steps, whose labels count up from `first_label`. So a
@@ -17,28 +19,47 @@ pub data Step { edge: Size, choice: Size }
 
 // `completions[left][node]` is the number of ways to finish from `node` in exactly `left` steps.
 // Each row leaves out the nodes that are too deep to be reached with so many steps to spare.
-pub type Walks { nodes: List<Node>, pub readonly length: Size, completions: List<List<Nat>> }
-
-pub fn Walks.new(take nodes: List<Node>, length: Size) -> Walks {
-  var completions = List<List<Nat>>()
-  completions.push(nodes.map(node => Nat.from_u64(if node.is_final { 1 } else { 0 })))
-  for left in 0..length {
-    reached = nodes.partition_point(node => node.depth < length - left)
-    row = nodes[..reached].map(node => count_through(node.edges, completions[left]))
-    completions.push(row)
+pub type Walks {
+  pub readonly nodes: List<Node>,
+  pub readonly length: Size,
+  completions: List<List<Nat>>,
+}
+  claim every left, row in @completions {
+    every node, count in row { count.value() == ways(@nodes, node, left) }
   }
 
-  Walks { nodes, length, completions }
+pub fn Walks.new(take nodes: List<Node>, length: Size) -> Walks {
+  claim result.nodes == old nodes and result.length == length
+
+  last_row = nodes.map(node => Nat.from_u64(if node.is_final { 1 } else { 0 }))
+  var walks = Walks { nodes, length, completions: [last_row] }
+  for _ in 0..length { walks.add_row() }
+  walks
 }
 
 // Returns the number of walks.
-pub fn Walks.total(self) -> Nat { @completions[@length][0] }
+pub fn Walks.total(self) -> Nat {
+  claim result.value() == ways(@nodes, 0, @length)
+
+  @completions[@length][0]
+}
 
 // Returns the walk that has this number, which has to be below the total.
 pub fn Walks.at(self, number: Nat) -> List<Step> {
+  claim if number.value() < ways(@nodes, 0, @length) {
+    @is_walk(result) and @number_of(result) == number.value()
+  }
+
   var walk = List<Step>(), node = 0, rest = number
   for left in reverse 0..@length {
-    step = choose_step(@nodes[node].edges, @completions[left], edit rest)
+    invariant walk.size == @length - left
+    invariant is_path(@nodes, walk) and node == end_of(@nodes, walk)
+    invariant @number_of(walk) + rest.value() == number.value()
+    invariant if number.value() < ways(@nodes, 0, @length) {
+      rest.value() < ways(@nodes, node, left)
+    }
+
+    step = @choose_step(node, left, edit rest)
     node = @nodes[node].edges[step.edge].target
     walk.push(step)
   }
@@ -58,43 +79,138 @@ pub fn Walks.labels(self, walk: [Step]) -> List<Size> {
   labels
 }
 
-// Returns the number of ways to finish by one of `edges`, given those from the nodes they lead to.
-fn count_through(edges: [Edge], onward: [Nat]) -> Nat {
+fn Walks.add_row(edit self) {
+  claim @nodes == old @nodes and @length == old @length
+
+  left = @completions.size - 1
+  reached = @nodes.partition_point(node => node.depth < @length - left)
+  var row = List<Nat>()
+  for node in 0..reached {
+    invariant row.size == node
+    invariant every done, count in row { count.value() == ways(@nodes, done, left + 1) }
+
+    row.push(@count_through(@nodes[node].edges, left))
+  }
+
+  @completions.push(row)
+}
+
+// Returns the number of ways to finish by one of `edges`, and then `left` more steps.
+fn Walks.count_through(self, edges: [Edge], left: Size) -> Nat {
+  claim result.value() == ways_through(@nodes, edges, left)
+
   var sum = Nat.zero()
-  for edge in edges {
+  for at, edge in edges {
+    invariant sum.value() == ways_through(@nodes, edges[..at], left)
+
     // Forbidden fragments make many edges of one step, and multiplying would take most of the time.
-    sum = if edge.width == 1 {
-      sum.add(onward[edge.target])
-    } else {
-      sum.add(count_along(edge, onward))
-    }
+    onward = @completions[left][edge.target]
+    sum = if edge.width == 1 { sum.add(onward) } else { sum.add(times(onward, edge.width)) }
   }
 
   sum
 }
 
-fn count_along(edge: Edge, onward: [Nat]) -> Nat {
-  onward[edge.target].mul(Nat.from_u64(u64(edge.width)))
-}
+// Takes the number of a way to finish from `node`, in one step and then `left` more. Returns that
+// step, and leaves in `number` the number of the rest.
+fn Walks.choose_step(self, node: Size, left: Size, edit number: Nat) -> Step {
+  claim is_step(@nodes, node, result)
+  claim ways_before(@nodes, node, result, left) + number.value() == (old number).value()
+  claim number.value() < ways(@nodes, target_of(@nodes, node, result), left)
 
-// Given a completion's number, returns its first step, and leaves in `number` that of the rest.
-fn choose_step(edges: [Edge], onward: [Nat], edit number: Nat) -> Step {
+  edges = @nodes[node].edges
   for at, edge in edges {
+    invariant ways_through(@nodes, edges[..at], left) + number.value() == (old number).value()
+
+    onward = @completions[left][edge.target]
     if edge.width == 1 {
-      number = number.checked_sub(onward[edge.target]) else return Step { edge: at, choice: 0 }
+      number = number.checked_sub(onward) else return Step { edge: at, choice: 0 }
       continue
     }
 
-    if number.checked_sub(count_along(edge, onward)) is some(beyond) {
+    if number.checked_sub(times(onward, edge.width)) is some(beyond) {
       number = beyond
       continue
     }
 
-    split = number.div_rem(onward[edge.target]) else panic("the edge has a completion")
+    split = number.div_rem(onward) else panic("the edge has a completion")
     choice = split.quotient.to_u64() else panic("the choice is below the edge's width")
     number = split.remainder
     return Step { edge: at, choice: Size(choice) }
   }
 
   panic("the number is below the count of completions")
+}
+
+fn times(count: Nat, width: Size) -> Nat { count.mul(Nat.from_u64(u64(width))) }
+
+// What a walk is. These definitions don't depend on any counting.
+
+pub spec fn Walks.is_walk(self, steps: [Step]) -> Bool {
+  steps.size == @length and is_path(@nodes, steps) and is_final(@nodes, end_of(@nodes, steps))
+}
+
+// Whether the steps can be taken in turn, from node 0.
+spec fn is_path(nodes: [Node], steps: [Step]) -> Bool {
+  last = steps.last() else return true
+  earlier = steps[..steps.size - 1]
+  is_path(nodes, earlier) and is_step(nodes, end_of(nodes, earlier), last)
+}
+
+spec fn end_of(nodes: [Node], steps: [Step]) -> Int {
+  last = steps.last() else return 0
+  target_of(nodes, end_of(nodes, steps[..steps.size - 1]), last)
+}
+
+spec fn is_step(nodes: [Node], node: Int, step: Step) -> Bool {
+  edges_of(nodes, node).get(step.edge) is some(edge) and step.choice < edge.width
+}
+
+spec fn target_of(nodes: [Node], node: Int, step: Step) -> Int {
+  if edges_of(nodes, node).get(step.edge) is some(edge) { edge.target } else { 0 }
+}
+
+spec fn edges_of(nodes: [Node], node: Int) -> [Edge] {
+  if 0 <= node < nodes.size { nodes[node].edges } else { [] }
+}
+
+spec fn is_final(nodes: [Node], node: Int) -> Bool {
+  0 <= node < nodes.size and nodes[node].is_final
+}
+
+// How walks are counted and numbered. proofs/walks.stet shows that this gives each its own number.
+
+// The number of ways to finish from `node` in exactly `left` steps.
+spec fn ways(nodes: [Node], node: Int, left: Int) -> Int {
+  claim result >= 0
+  decreases (max(left, 0), 0)
+
+  if left <= 0 {
+    return if is_final(nodes, node) { 1 } else { 0 }
+  }
+
+  ways_through(nodes, edges_of(nodes, node), left - 1)
+}
+
+spec fn ways_through(nodes: [Node], edges: [Edge], left: Int) -> Int {
+  claim result >= 0
+  decreases (max(left, 0), edges.size + 1)
+
+  last = edges.last() else return 0
+  ways_through(nodes, edges[..edges.size - 1], left) + last.width * ways(nodes, last.target, left)
+}
+
+// The number of ways to finish from `node` by an earlier step than `step`, and then `left` more.
+spec fn ways_before(nodes: [Node], node: Int, step: Step, left: Int) -> Int {
+  edges = edges_of(nodes, node)
+  if step.edge >= edges.size { return 0 }
+  ways_through(nodes, edges[..step.edge], left)
+    + step.choice * ways(nodes, edges[step.edge].target, left)
+}
+
+// A walk's number. For the start of a walk, it's the number of the first walk to start that way.
+pub spec fn Walks.number_of(self, steps: [Step]) -> Int {
+  last = steps.last() else return 0
+  earlier = steps[..steps.size - 1]
+  @number_of(earlier) + ways_before(@nodes, end_of(@nodes, earlier), last, @length - steps.size)
 }

@@ -1,0 +1,92 @@
+// `Walks.at` claims that each number below the total gives a walk with that number, so different
+// numbers give different walks. These lemmas show that no walk is left out. So the total is exactly
+// the number of walks, and a fair number picks a fair walk.
+//
+// The walks that start with a path have a range of numbers. One more step narrows the range, and
+// different steps narrow it to ranges that don't overlap.
+
+part of walks
+
+pub proof fn every_walk_has_a_number(walks: Walks, walk: [Step]) {
+  require walks.is_walk(walk)
+
+  claim 0 <= walks.number_of(walk) < ways(walks.nodes, 0, walks.length)
+
+  range_is_in_total(walks, walk)
+}
+
+pub proof fn no_two_walks_share_a_number(walks: Walks, a: [Step], b: [Step]) {
+  require walks.is_walk(a), walks.is_walk(b), a != b
+
+  claim walks.number_of(a) != walks.number_of(b)
+
+  ranges_are_apart(walks, a, b)
+}
+
+// The end of the range of numbers of the walks that start with `path`.
+spec fn Walks.range_end(self, path: [Step]) -> Int {
+  @number_of(path) + ways(@nodes, end_of(@nodes, path), @length - path.size)
+}
+
+proof fn range_is_in_total(walks: Walks, path: [Step]) {
+  require is_path(walks.nodes, path), path.size <= walks.length
+
+  claim 0 <= walks.number_of(path) and walks.range_end(path) <= ways(walks.nodes, 0, walks.length)
+
+  if path.size > 0 {
+    range_is_in_total(walks, path[..path.size - 1])
+    last_step_narrows(walks, path)
+  }
+}
+
+proof fn ranges_are_apart(walks: Walks, a: [Step], b: [Step]) {
+  require is_path(walks.nodes, a), is_path(walks.nodes, b)
+  require a.size == b.size, a.size <= walks.length, a != b
+
+  claim walks.range_end(a) <= walks.number_of(b) or walks.range_end(b) <= walks.number_of(a)
+
+  last = a.size - 1
+  if a[..last] == b[..last] {
+    prove a[last] != b[last]
+    node = end_of(walks.nodes, a[..last])
+    steps_are_in_order(walks.nodes, node, a[last], b[last], walks.length - a.size)
+    steps_are_in_order(walks.nodes, node, b[last], a[last], walks.length - a.size)
+  } else {
+    ranges_are_apart(walks, a[..last], b[..last])
+    last_step_narrows(walks, a)
+    last_step_narrows(walks, b)
+  }
+}
+
+proof fn last_step_narrows(walks: Walks, path: [Step]) {
+  require is_path(walks.nodes, path), 0 < path.size <= walks.length
+
+  claim walks.number_of(path[..path.size - 1]) <= walks.number_of(path)
+  claim walks.range_end(path) <= walks.range_end(path[..path.size - 1])
+
+  node = end_of(walks.nodes, path[..path.size - 1])
+  edges = edges_of(walks.nodes, node)
+  step_is_in_edges(walks.nodes, node, path[path.size - 1], edges.size, walks.length - path.size)
+}
+
+proof fn steps_are_in_order(nodes: [Node], node: Int, a: Step, b: Step, left: Int) {
+  require is_step(nodes, node, a), is_step(nodes, node, b)
+
+  claim if a.edge < b.edge or (a.edge == b.edge and a.choice < b.choice) {
+    ways_before(nodes, node, a, left) + ways(nodes, target_of(nodes, node, a), left)
+      <= ways_before(nodes, node, b, left)
+  }
+
+  if a.edge < b.edge { step_is_in_edges(nodes, node, a, b.edge, left) }
+}
+
+// A step's range lies within that of the node's first `count` edges, if it takes one of them.
+proof fn step_is_in_edges(nodes: [Node], node: Int, step: Step, count: Int, left: Int) {
+  require is_step(nodes, node, step), step.edge < count <= edges_of(nodes, node).size
+
+  claim 0 <= ways_before(nodes, node, step, left)
+  claim ways_before(nodes, node, step, left) + ways(nodes, target_of(nodes, node, step), left)
+    <= ways_through(nodes, edges_of(nodes, node)[..count], left)
+
+  if step.edge < count - 1 { step_is_in_edges(nodes, node, step, count - 1, left) }
+}
