@@ -53,6 +53,8 @@ pub fn characters(text: Str) -> List<Text> {
 
 // The strings that meet some rules, counted and ready to be drawn.
 pub type Generator { alphabet: Alphabet, separator: Text, walks: Walks }
+  // Rules that allow nothing never get as far as a draw.
+  claim @walks.count() > 0
 
 // Counts the strings that meet `rules`. This is the slow step, so keep the result for later draws.
 pub fn Generator.new(rules: Rules) -> Generator fails RulesError {
@@ -90,6 +92,12 @@ pub fn Generator.draw_batch<E>(
   count: Size,
   random_bytes: fn(Size) -> List<u8> fails E,
 ) -> List<Text> fails TooFewStrings | SourceError | E {
+  claim if succeeds { result.size == count }
+
+  // A batch is refused exactly when it's too large, and then `random_bytes` goes unused.
+  claim (fails TooFewStrings) == (count > @walks.count())
+  claim if count > @walks.count() { sampling.below never called }
+
   total = @total()
   if total.compare(Nat.from_u64(u64(count))) < 0 { fail TooFewStrings { total, requested: count } }
 

@@ -25,6 +25,8 @@ SourceError is Shown {
 // Returns a number below `bound`, which isn't 0.
 pub fn below<E>(bound: Nat, random_bytes: fn(Size) -> List<u8> fails E) -> Nat
     fails SourceError | E {
+  claim if succeeds { result.value() < bound.value() }
+
   largest = bound.checked_sub(Nat.from_u64(1)) else panic("the bound isn't 0")
   if largest.is_zero() { return largest }
 
@@ -49,8 +51,24 @@ pub fn distinct_below<E>(
   count: Size,
   random_bytes: fn(Size) -> List<u8> fails E,
 ) -> List<Nat> fails SourceError | E {
+  claim if succeeds {
+    result.size == count and result.all_distinct(number => number)
+  }
+
+  claim if succeeds {
+    every number in result { number.value() < bound.value() }
+  }
+
   var deck = Deck { size: bound, moved: Map() }, numbers = List<Nat>()
-  for _ in 0..count {
+  for drawn in 0..count {
+    invariant numbers.size == drawn and numbers.all_distinct(number => number)
+    invariant every number in numbers { number.value() < bound.value() }
+    invariant every position: Nat {
+      if deck.has(position) {
+        deck.at(position).value() < bound.value() and not numbers.has(deck.at(position))
+      }
+    }
+
     numbers.push(deck.swap_remove(below(deck.size, random_bytes)))
   }
 
@@ -60,11 +78,26 @@ pub fn distinct_below<E>(
 // The numbers that haven't been drawn, as in a Fisher-Yates shuffle. There may be too many to list,
 // so each position below `size` holds its own number, unless `moved` says otherwise.
 type Deck { size: Nat, moved: Map<Nat, Nat> }
+  // No number is in the deck twice.
+  claim every a: Nat {
+    every b: Nat {
+      if @has(a) and @has(b) and a != b { @at(a) != @at(b) }
+    }
+  }
+
+spec fn Deck.has(self, position: Nat) -> Bool { position.value() < @size.value() }
 
 fn Deck.at(self, position: Nat) -> Nat { @moved.get(position) else position }
 
 // Takes out the number at a position, and moves the last one into its place.
 fn Deck.swap_remove(edit self, position: Nat) -> Nat {
+  proved require @has(position)
+
+  claim result == (old self).at(position) and @size.value() == (old @size).value() - 1
+  claim every other: Nat {
+    @at(other) == (old self).at(if other == position { @size } else { other })
+  }
+
   number = @at(position)
   last = @size.checked_sub(Nat.from_u64(1)) else panic("the deck isn't empty")
   @moved[position] = @at(last)

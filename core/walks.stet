@@ -39,25 +39,21 @@ pub fn Walks.new(take nodes: List<Node>, length: Size) -> Walks {
 
 // Returns the number of walks.
 pub fn Walks.total(self) -> Nat {
-  claim result.value() == ways(@nodes, 0, @length)
+  claim result.value() == @count()
 
   @completions[@length][0]
 }
 
 // Returns the walk that has this number, which has to be below the total.
 pub fn Walks.at(self, number: Nat) -> List<Step> {
-  claim if number.value() < ways(@nodes, 0, @length) {
-    @is_walk(result) and @number_of(result) == number.value()
-  }
+  claim if number.value() < @count() { @is_walk(result) and @number_of(result) == number.value() }
 
   var walk = List<Step>(), node = 0, rest = number
   for left in reverse 0..@length {
     invariant walk.size == @length - left
     invariant is_path(@nodes, walk) and node == end_of(@nodes, walk)
     invariant @number_of(walk) + rest.value() == number.value()
-    invariant if number.value() < ways(@nodes, 0, @length) {
-      rest.value() < ways(@nodes, node, left)
-    }
+    invariant if number.value() < @count() { rest.value() < ways(@nodes, node, left) }
 
     step = @choose_step(node, left, edit rest)
     node = @nodes[node].edges[step.edge].target
@@ -179,6 +175,8 @@ spec fn is_final(nodes: [Node], node: Int) -> Bool {
 }
 
 // How walks are counted and numbered. proofs/walks.stet shows that this gives each its own number.
+
+pub spec fn Walks.count(self) -> Int { ways(@nodes, 0, @length) }
 
 // The number of ways to finish from `node` in exactly `left` steps.
 spec fn ways(nodes: [Node], node: Int, left: Int) -> Int {

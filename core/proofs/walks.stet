@@ -10,7 +10,7 @@ part of walks
 pub proof fn every_walk_has_a_number(walks: Walks, walk: [Step]) {
   require walks.is_walk(walk)
 
-  claim 0 <= walks.number_of(walk) < ways(walks.nodes, 0, walks.length)
+  claim 0 <= walks.number_of(walk) < walks.count()
 
   range_is_in_total(walks, walk)
 }
@@ -31,7 +31,7 @@ spec fn Walks.range_end(self, path: [Step]) -> Int {
 proof fn range_is_in_total(walks: Walks, path: [Step]) {
   require is_path(walks.nodes, path), path.size <= walks.length
 
-  claim 0 <= walks.number_of(path) and walks.range_end(path) <= ways(walks.nodes, 0, walks.length)
+  claim 0 <= walks.number_of(path) and walks.range_end(path) <= walks.count()
 
   if path.size > 0 {
     range_is_in_total(walks, path[..path.size - 1])
