@@ -6,6 +6,7 @@ import big { Nat }
 import unicode
 import ./core/alphabet { Alphabet }
 import ./core/ambiguity
+import ./core/checker { Checker }
 import ./core/risk
 import ./core/rules as core_rules
 import ./core/sampling
@@ -52,12 +53,14 @@ pub fn characters(text: Str) -> List<Text> {
 }
 
 // The strings that meet some rules, counted and ready to be drawn.
-pub type Generator { alphabet: Alphabet, separator: Text, walks: Walks }
+pub type Generator { alphabet: Alphabet, walks: Walks, checker: Checker }
   // Rules that allow nothing never get as far as a draw.
   claim @walks.count() > 0
 
 // Counts the strings that meet `rules`. This is the slow step, so keep the result for later draws.
 pub fn Generator.new(rules: Rules) -> Generator fails RulesError {
+  claim if succeeds { result.checker.rules == rules }
+
   // An empty symbol would make a string shorter than it was meant to be.
   if rules.classes.any(class => class.symbols.has("")) { fail :empty_symbol }
   if rules.forbidden.has("") { fail :empty_fragment }
@@ -70,7 +73,7 @@ pub fn Generator.new(rules: Rules) -> Generator fails RulesError {
   walks = Walks.new(states.graph(rules, alphabet), rules.length)
   if walks.total().is_zero() { fail :nothing_allowed }
 
-  Generator { alphabet, separator: rules.separator, walks }
+  Generator { alphabet, walks, checker: Checker.new(rules) }
 }
 
 // Returns the exact number of strings that meet the rules.
@@ -82,6 +85,8 @@ pub fn Generator.total(self) -> Nat { @walks.total() }
 // may be called several times, and if it fails, so does the draw.
 pub fn Generator.draw<E>(self, random_bytes: fn(Size) -> List<u8> fails E) -> Text
     fails SourceError | E {
+  claim if succeeds { @allows(result) }
+
   @spell(sampling.below(@total(), random_bytes))
 }
 
@@ -92,7 +97,10 @@ pub fn Generator.draw_batch<E>(
   count: Size,
   random_bytes: fn(Size) -> List<u8> fails E,
 ) -> List<Text> fails TooFewStrings | SourceError | E {
-  claim if succeeds { result.size == count }
+  claim if succeeds { result.size == count and result.all_distinct(text => text) }
+  claim if succeeds {
+    every text in result { @allows(text) }
+  }
 
   // A batch is refused exactly when it's too large, and then `random_bytes` goes unused.
   claim (fails TooFewStrings) == (count > @walks.count())
@@ -101,7 +109,9 @@ pub fn Generator.draw_batch<E>(
   total = @total()
   if total.compare(Nat.from_u64(u64(count))) < 0 { fail TooFewStrings { total, requested: count } }
 
-  sampling.distinct_below(total, count, random_bytes).map(number => @spell(number))
+  batch = sampling.distinct_below(total, count, random_bytes).map(number => @spell(number))
+  if Set.of(batch).size != batch.size { panic("two numbers gave the same string") }
+  batch
 }
 
 // Returns the chance, from 0 to 1, that `count` strings would hold a duplicate if each were drawn
@@ -112,9 +122,20 @@ pub fn Generator.collision_risk(self, count: Size) -> F64 { risk.of_collision(@t
 // Returns the string that has this number, or none unless the number is below the total. Each
 // string has one number. The order is the same for the same rules, but it isn't alphabetical.
 pub fn Generator.string_at(self, number: Nat) -> Text? {
+  claim (result is not none) == (number.value() < @walks.count())
+  claim if result is some(text) { @allows(text) }
+
   if number.compare(@total()) < 0 { @spell(number) } else { none }
 }
 
 fn Generator.spell(self, number: Nat) -> Text {
-  @alphabet.spell(@walks.labels(@walks.at(number))).join(@separator)
+  claim @allows(result)
+
+  symbols = @alphabet.spell(@walks.labels(@walks.at(number)))
+  @checker.text_if_valid(symbols) else panic("a walk spelled a string that breaks a rule")
+}
+
+// Whether `text` meets the rules that the generator was made from.
+pub spec fn Generator.allows(self, text: Str) -> Bool {
+  any symbols: List<Text> { checker.is_valid_spelling(@checker.rules, symbols, text) }
 }

@@ -42,8 +42,8 @@ pub fn Alphabet.context_after(self, context: Context, group: Group) -> Context? 
 }
 
 // Returns the symbols that a walk's labels stand for.
-pub fn Alphabet.spell(self, labels: [Size]) -> List<Str> {
-  var spelled = List<Str>(), previous: Size? = none
+pub fn Alphabet.spell(self, labels: [Size]) -> List<Text> {
+  var spelled = List<Text>(), previous: Size? = none
   for label in labels {
     symbol = if previous is some(before) { @symbol_after(before, label) } else { label }
     spelled.push(@symbols[symbol])

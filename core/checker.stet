@@ -1,0 +1,157 @@
+// Checks a finished string against the rules as the user wrote them. It knows nothing of groups,
+// states or counts, so a bug in those can't let a bad string out.
+
+import ./rules { Class, Rules }
+
+// `members` has the symbols of each class. `fragments` has each forbidden one in its search form.
+pub type Checker {
+  pub readonly rules: Rules,
+  members: List<Set<Text>>,
+  fragments: Set<List<u8>>,
+  fragment_sizes: Set<Size>,
+}
+  claim @members.size == @rules.classes.size
+  claim every at, class in @rules.classes {
+    every symbol: Text { @members[at].has(symbol) == class.symbols.has(symbol) }
+  }
+  claim every fragment in @rules.forbidden {
+    @fragments.has(@rules.search_form(fragment).into_bytes())
+  }
+  claim every fragment in @fragments { @fragment_sizes.has(fragment.size) }
+
+pub fn Checker.new(take rules: Rules) -> Checker {
+  claim result.rules == old rules
+
+  members = rules.classes.map(class => Set.of(class.symbols))
+  fragments = rules.forbidden.map(fragment => rules.search_form(fragment).into_bytes())
+  fragment_sizes = Set<Size>.of(fragments.map(fragment => fragment.size))
+  Checker { rules, members, fragments: Set.of(fragments), fragment_sizes }
+}
+
+// Returns the text of `symbols`, or none if they break a rule.
+pub fn Checker.text_if_valid(self, symbols: [Text]) -> Text? {
+  claim if result is some(text) { is_valid_spelling(@rules, symbols, text) }
+
+  if symbols.size != @rules.length { return none }
+  if not symbols.all(symbol => @members.any(members => members.has(symbol))) { return none }
+
+  for at, class in @rules.classes {
+    invariant every done in @rules.classes[..at] { meets_class(done, symbols) }
+
+    if not fits_class(class, @members[at], symbols) { return none }
+  }
+
+  if @rules.max_repeat is some(limit) and has_repeat_over(limit, symbols) { return none }
+
+  text = symbols.join(@rules.separator)
+  searched = @rules.search_form(text)
+  if @fragment_sizes.any(size => @has_fragment_of_size(searched.bytes, size)) { none } else { text }
+}
+
+fn fits_class(class: Class, members: Set<Text>, symbols: [Text]) -> Bool {
+  proved require every symbol: Text { members.has(symbol) == class.symbols.has(symbol) }
+
+  claim if result { meets_class(class, symbols) }
+
+  var count = 0, run_start = 0
+  for at, symbol in symbols {
+    invariant count == symbols[..at].count(each => class.symbols.has(each))
+    invariant 0 <= run_start <= at
+      and (run_start == 0 or not class.symbols.has(symbols[run_start - 1]))
+    invariant if class.max_run is some(limit) {
+      every start in 0..at - limit { not is_run(class, symbols, start, start + limit + 1) }
+    }
+
+    if not members.has(symbol) {
+      run_start = at + 1
+      continue
+    }
+
+    count += 1
+    if class.max_run is some(limit) and at + 1 - run_start > limit { return false }
+  }
+
+  count >= class.min_count
+}
+
+fn has_repeat_over(limit: Size, symbols: [Text]) -> Bool {
+  claim if not result {
+    every start in 0..symbols.size - limit { not is_repeat(symbols, start, start + limit + 1) }
+  }
+
+  var run_start = 0
+  for at, symbol in symbols {
+    invariant 0 <= run_start <= at
+      and (run_start == 0 or (run_start < at and symbols[run_start - 1] != symbols[run_start]))
+    invariant every start in 0..at - limit { not is_repeat(symbols, start, start + limit + 1) }
+
+    if at > 0 and symbol != symbols[at - 1] { run_start = at }
+    if at + 1 - run_start > limit { return true }
+  }
+
+  false
+}
+
+// Takes the same time for any number of fragments of one size.
+fn Checker.has_fragment_of_size(self, text: [u8], size: Size) -> Bool {
+  claim if not result {
+    every fragment in @fragments {
+      if fragment.size == size { not text.contains(fragment) }
+    }
+  }
+
+  for at in 0..text.size - size + 1 {
+    invariant every fragment in @fragments {
+      if fragment.size == size {
+        every start in 0..at { not appears_at(text, fragment, start) }
+      }
+    }
+
+    if @fragments.has(text[at..at + size]) { return true }
+  }
+
+  false
+}
+
+// What it means to meet the rules.
+
+// Whether `text` is made of `symbols`, and meets every rule.
+pub spec fn is_valid_spelling(rules: Rules, symbols: [Text], text: Str) -> Bool {
+  symbols.size == rules.length
+    and text.bytes == symbols.join(rules.separator).bytes
+    and (every symbol in symbols {
+      any class in rules.classes { class.symbols.has(symbol) }
+    })
+    and (every class in rules.classes { meets_class(class, symbols) })
+    and (if rules.max_repeat is some(limit) {
+      every start in 0..symbols.size - limit { not is_repeat(symbols, start, start + limit + 1) }
+    } else {
+      true
+    })
+    and (every fragment in rules.forbidden {
+      not rules.search_form(text).contains(rules.search_form(fragment))
+    })
+}
+
+spec fn meets_class(class: Class, symbols: [Text]) -> Bool {
+  symbols.count(symbol => class.symbols.has(symbol)) >= class.min_count
+    and (if class.max_run is some(limit) {
+      every start in 0..symbols.size - limit {
+        not is_run(class, symbols, start, start + limit + 1)
+      }
+    } else {
+      true
+    })
+}
+
+// Whether the symbols from `start` up to `end` are all in the class.
+spec fn is_run(class: Class, symbols: [Text], start: Int, end: Int) -> Bool {
+  0 <= start and end <= symbols.size and every at in start..end { class.symbols.has(symbols[at]) }
+}
+
+// Whether the symbols from `start` up to `end` are all the same.
+spec fn is_repeat(symbols: [Text], start: Int, end: Int) -> Bool {
+  0 <= start
+    and end <= symbols.size
+    and every at in start + 1..end { symbols[at] == symbols[at - 1] }
+}
