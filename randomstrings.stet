@@ -31,7 +31,7 @@ RulesError is Shown {
       :empty_symbol => "a class has an empty symbol"
       :empty_fragment => "a forbidden fragment is empty, and every string contains that"
       :ambiguous(text) =>
-        "the symbols spell \"{text}\" in two ways, so use a separator that's in none"
+        "the symbols spell \"{text}\" in two ways, so use a separator that no symbol contains"
       :nothing_allowed => "no string meets all of the rules"
     }
   }

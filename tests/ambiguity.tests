@@ -39,3 +39,13 @@ test "symbols are refused exactly when two sequences spell one text" (seed: Int)
     }
   }
 }
+
+test "the refusal's message shows the example, and says what to do" {
+  _ = Generator(phrases(["yo-yo", "yo"], "-", 2)) catch refusal {
+    expect "{refusal}"
+      == `the symbols spell "yo-yo-yo" in two ways, so use a separator that no symbol contains`
+    return
+  }
+
+  panic("the words were accepted")
+}
