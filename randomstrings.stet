@@ -77,7 +77,11 @@ pub fn Generator.new(rules: Rules) -> Generator fails RulesError {
 }
 
 // Returns the exact number of strings that meet the rules.
-pub fn Generator.total(self) -> Nat { @walks.total() }
+pub fn Generator.total(self) -> Nat {
+  claim result.value() == @walks.count()
+
+  @walks.total()
+}
 
 // Returns one of the valid strings, each equally likely if the bytes are fair.
 //
@@ -129,6 +133,8 @@ pub fn Generator.string_at(self, number: Nat) -> Text? {
 }
 
 fn Generator.spell(self, number: Nat) -> Text {
+  proved require number.value() < @walks.count()
+
   claim @allows(result)
 
   symbols = @alphabet.spell(@walks.labels(@walks.at(number)))
