@@ -15,3 +15,16 @@
 5. If my rules allow nothing, or fewer strings than I asked for, I'm refused before any of my random
    bits are used.
 6. The risk of a collision is right even when it's tiny, or the batch is huge.
+
+## Other rules
+- A length of 0 is accepted, and allows just the empty string if no class has a minimum.
+- Symbols and fragments are compared by their bytes, so a composed é and an e with a combining accent
+  differ. `ignore_case` folds one character at a time, so ß doesn't match ss.
+- Symbols that spell one text in two ways are refused even if another rule would exclude that text.
+- The same rules and the same bytes give the same strings.
+- If there's only one valid string, drawing it takes no bytes.
+- A draw fails with `:stuck` after 128 unusable numbers in a row, which fair bytes give less than
+  once in 2^128. A source that's unfair in any other way isn't noticed.
+- A batch that fails partway returns nothing, though it has used some bytes.
+- The risk is exactly 0 for fewer than two strings, and exactly 1 for more than the total. It loses
+  digits below 10^-290, and is 0 where a float can't hold it.
