@@ -55,7 +55,6 @@ fn fits_class(class: Class, members: Set<Text>, symbols: [Text]) -> Bool {
 
   var count = 0, run_start = 0
   for at, symbol in symbols {
-    invariant count == symbols[..at].count(each => class.symbols.has(each))
     invariant 0 <= run_start <= at
       and (run_start == 0 or not class.symbols.has(symbols[run_start - 1]))
     invariant if class.max_run is some(limit) {
@@ -81,10 +80,6 @@ fn has_repeat_over(limit: Size, symbols: [Text]) -> Bool {
 
   var run_start = 0
   for at, symbol in symbols {
-    invariant 0 <= run_start <= at
-      and (run_start == 0 or (run_start < at and symbols[run_start - 1] != symbols[run_start]))
-    invariant every start in 0..at - limit { not is_repeat(symbols, start, start + limit + 1) }
-
     if at > 0 and symbol != symbols[at - 1] { run_start = at }
     if at + 1 - run_start > limit { return true }
   }

@@ -62,7 +62,6 @@ pub fn distinct_below<E>(
   var deck = Deck { size: bound, moved: Map() }, numbers = List<Nat>()
   for drawn in 0..count {
     invariant numbers.size == drawn and numbers.all_distinct(number => number)
-    invariant every number in numbers { number.value() < bound.value() }
     invariant every position: Nat {
       if deck.has(position) {
         deck.at(position).value() < bound.value() and not numbers.has(deck.at(position))

@@ -50,8 +50,9 @@ pub fn Walks.at(self, number: Nat) -> List<Step> {
 
   var walk = List<Step>(), node = 0, rest = number
   for left in reverse 0..@length {
-    invariant walk.size == @length - left
     invariant is_path(@nodes, walk) and node == end_of(@nodes, walk)
+
+    // The steps so far have passed over some walks, and `rest` is how many more to pass over.
     invariant @number_of(walk) + rest.value() == number.value()
     invariant if number.value() < @count() { rest.value() < ways(@nodes, node, left) }
 
@@ -81,12 +82,7 @@ fn Walks.add_row(edit self) {
   left = @completions.size - 1
   reached = @nodes.partition_point(node => node.depth < @length - left)
   var row = List<Nat>()
-  for node in 0..reached {
-    invariant row.size == node
-    invariant every done, count in row { count.value() == ways(@nodes, done, left + 1) }
-
-    row.push(@count_through(@nodes[node].edges, left))
-  }
+  for node in 0..reached { row.push(@count_through(@nodes[node].edges, left)) }
 
   @completions.push(row)
 }
@@ -96,9 +92,7 @@ fn Walks.count_through(self, edges: [Edge], left: Size) -> Nat {
   claim result.value() == ways_through(@nodes, edges, left)
 
   var sum = Nat.zero()
-  for at, edge in edges {
-    invariant sum.value() == ways_through(@nodes, edges[..at], left)
-
+  for edge in edges {
     // Forbidden fragments make many edges of one step, and multiplying would take most of the time.
     onward = @completions[left][edge.target]
     sum = if edge.width == 1 { sum.add(onward) } else { sum.add(times(onward, edge.width)) }

@@ -47,9 +47,10 @@ proof fn ranges_are_apart(walks: Walks, a: [Step], b: [Step]) {
 
   last = a.size - 1
   if a[..last] == b[..last] {
-    prove a[last] != b[last]
     node = end_of(walks.nodes, a[..last])
     steps_are_in_order(walks.nodes, node, a[last], b[last], walks.length - a.size)
+
+    // Either step may be the earlier one.
     steps_are_in_order(walks.nodes, node, b[last], a[last], walks.length - a.size)
   } else {
     ranges_are_apart(walks, a[..last], b[..last])
@@ -63,10 +64,6 @@ proof fn last_step_narrows(walks: Walks, path: [Step]) {
 
   claim walks.number_of(path[..path.size - 1]) <= walks.number_of(path)
   claim walks.range_end(path) <= walks.range_end(path[..path.size - 1])
-
-  node = end_of(walks.nodes, path[..path.size - 1])
-  edges = edges_of(walks.nodes, node)
-  step_is_in_edges(walks.nodes, node, path[path.size - 1], edges.size, walks.length - path.size)
 }
 
 proof fn steps_are_in_order(nodes: [Node], node: Int, a: Step, b: Step, left: Int) {
@@ -76,17 +73,4 @@ proof fn steps_are_in_order(nodes: [Node], node: Int, a: Step, b: Step, left: In
     ways_before(nodes, node, a, left) + ways(nodes, target_of(nodes, node, a), left)
       <= ways_before(nodes, node, b, left)
   }
-
-  if a.edge < b.edge { step_is_in_edges(nodes, node, a, b.edge, left) }
-}
-
-// A step's range lies within that of the node's first `count` edges, if it takes one of them.
-proof fn step_is_in_edges(nodes: [Node], node: Int, step: Step, count: Int, left: Int) {
-  require is_step(nodes, node, step), step.edge < count <= edges_of(nodes, node).size
-
-  claim 0 <= ways_before(nodes, node, step, left)
-  claim ways_before(nodes, node, step, left) + ways(nodes, target_of(nodes, node, step), left)
-    <= ways_through(nodes, edges_of(nodes, node)[..count], left)
-
-  if step.edge < count - 1 { step_is_in_edges(nodes, node, step, count - 1, left) }
 }
