@@ -78,7 +78,7 @@ pub fn Generator.new(rules: Rules) -> Generator fails RulesError {
 
 // Returns the exact number of strings that meet the rules.
 pub fn Generator.total(self) -> Nat {
-  claim result.value() == @walks.count()
+  claim result.value() == @count()
 
   @walks.total()
 }
@@ -106,9 +106,10 @@ pub fn Generator.draw_batch<E>(
     every text in result { @allows(text) }
   }
 
-  // A batch is refused exactly when it's too large, and then `random_bytes` goes unused.
-  claim (fails TooFewStrings) == (count > @walks.count())
-  claim if count > @walks.count() { sampling.below never called }
+  // A batch is refused exactly when it's too large, and then no number is drawn. proved.stet shows
+  // that `random_bytes` isn't called in any other way.
+  claim (fails TooFewStrings) == (count > @count())
+  claim if count > @count() { sampling.below never called }
 
   total = @total()
   if total.compare(Nat.from_u64(u64(count))) < 0 { fail TooFewStrings { total, requested: count } }
@@ -126,14 +127,14 @@ pub fn Generator.collision_risk(self, count: Size) -> F64 { risk.of_collision(@t
 // Returns the string that has this number, or none unless the number is below the total. Each
 // string has one number. The order is the same for the same rules, but it isn't alphabetical.
 pub fn Generator.string_at(self, number: Nat) -> Text? {
-  claim (result is not none) == (number.value() < @walks.count())
+  claim (result is not none) == (number.value() < @count())
   claim if result is some(text) { @allows(text) }
 
   if number.compare(@total()) < 0 { @spell(number) } else { none }
 }
 
 fn Generator.spell(self, number: Nat) -> Text {
-  proved require number.value() < @walks.count()
+  proved require number.value() < @count()
 
   claim @allows(result)
 
@@ -145,3 +146,6 @@ fn Generator.spell(self, number: Nat) -> Text {
 pub spec fn Generator.allows(self, text: Str) -> Bool {
   any symbols: List<Text> { checker.is_valid_spelling(@checker.rules, symbols, text) }
 }
+
+// The total, for use in claims.
+pub spec fn Generator.count(self) -> Int { @walks.count() }

@@ -118,5 +118,6 @@ test "a batch that's too large is refused before any bytes are used" {
     ..,
   }
 
+  expect generator.draw_batch(1 << 56, _ => panic("asked for bytes")) fails TooFewStrings { .. }
   expect generator.draw_batch(0, _ => panic("asked for bytes")) == []
 }
