@@ -3,6 +3,8 @@
 // A function can't name the calls of a closure that it's given. So these pass one that calls a
 // port, and then their claims see every use of the source, wherever in the package it's made.
 
+import big { Nat }
+import ./core/sampling { attempt_size, candidate }
 import ./randomstrings { Generator }
 
 // Any source at all, since nothing is assumed of its answers.
@@ -15,4 +17,31 @@ pub fn batch_from_source(generator: Generator, count: Size) -> List<Text> {
   claim if count > generator.count() { fails and Source.bytes never called }
 
   generator.draw_batch(count, size => Source.bytes(size))
+}
+
+pub fn number_from_source(bound: Nat) -> Nat {
+  // Each attempt asks for enough bytes, and is only made if all earlier ones were out of range.
+  claim before Source.bytes(size) {
+    size == attempt_size(bound.value())
+      and every Source.bytes(_) returned bytes { candidate(bound.value(), bytes) >= bound.value() }
+  }
+
+  // The number is that of the last attempt.
+  claim if succeeds and bound.value() > 1 {
+    last Source.bytes(_) returned bytes
+      and bytes.size == attempt_size(bound.value())
+      and result.value() == candidate(bound.value(), bytes)
+  }
+
+  // The source is only blamed for a wrong size, or for 128 attempts that were all out of range.
+  claim if fails :wrong_size {
+    last Source.bytes(_) returned bytes and bytes.size != attempt_size(bound.value())
+  }
+
+  claim if fails :stuck {
+    Source.bytes.calls.size == 128
+      and every Source.bytes(_) returned bytes { candidate(bound.value(), bytes) >= bound.value() }
+  }
+
+  sampling.below(bound, size => Source.bytes(size))
 }

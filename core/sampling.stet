@@ -1,5 +1,7 @@
 // Turns random bytes into numbers, with none likelier than another.
 
+part proofs/sampling
+
 import big { Nat }
 
 // Fair bytes fail each attempt less than half of the time, so they fail all of these less than once
@@ -102,4 +104,14 @@ fn Deck.swap_remove(edit self, position: Nat) -> Nat {
   @moved[position] = @at(last)
   @size = last
   number
+}
+
+// What an attempt is. proofs/sampling.stet shows that fair bytes make it fair.
+
+// How many bytes an attempt takes.
+pub spec fn attempt_size(bound: Int) -> Int { (big.bit_size(bound - 1) + 7) / 8 }
+
+// The number that an attempt's bytes stand for. It's only used if it's below `bound`.
+pub spec fn candidate(bound: Int, bytes: [u8]) -> Int {
+  big_endian(bytes) % big.power(2, big.bit_size(bound - 1))
 }

@@ -1,0 +1,57 @@
+// Fairness at the totals of real use, which are too large to try on every possible byte.
+
+import big { Nat }
+import random
+import randomstrings { Class, Generator, Rules }
+
+// There are `symbols` to the power `length` strings, and each spells its own number in that base.
+fn numerals(symbols: Size, length: Size) -> Generator {
+  digits = Class { symbols: List.filled_by(symbols, n => "{n}") }
+  Generator(Rules { length, classes: [digits], separator: " " })
+}
+
+// The totals take from 17 to 1,000 bits. Some are powers of two, and some are just past one.
+const shapes = [(10, 5), (257, 3), (32, 8), (2, 64), (65, 11), (7776, 8), (94, 64), (32, 200)]
+
+fn bytes_of(number: Nat, size: Size) -> List<u8> {
+  number.padded_bytes(size) else panic("too few bytes were asked for")
+}
+
+test "bytes that stand for a number below the total give just that string" (seed: Int) {
+  var rng = random.new(seed)
+  for (symbols, length) in shapes {
+    generator = numerals(symbols, length)
+    last = generator.total().checked_sub(Nat.from_u64(1)) else panic("the total isn't 0")
+    split = Nat.from_bytes(rng.bytes(200)).div_rem(generator.total()) else panic("nor here")
+    for number in [Nat.zero(), last.shr(1), split.remainder, last] {
+      expect generator.string_at(number) == generator.draw(size => bytes_of(number, size))
+    }
+  }
+}
+
+test "bytes that stand for the total itself are thrown away" {
+  generator = numerals(each(10, 257, 7776), each(5, 64))
+  var answers: List<Nat> = [Nat.from_u64(7), generator.total()]
+  drawn = generator.draw(size => bytes_of(answers.pop() else panic("a third attempt"), size))
+  expect answers.is_empty() and generator.string_at(Nat.from_u64(7)) == drawn
+}
+
+// Expects about half of 1,000 numerals to have a low digit, at the start, the middle and the end. A
+// fair draw is 100 off less than once in 10^9.
+fn expect_even_digits(drawn: [Text], symbols: Size, length: Size) {
+  for at in [0, length / 2, length - 1] {
+    low = drawn.count(text => (text.split(' ').get(at)?.to_int() else symbols) < symbols / 2)
+    expect (low - 1000 * (symbols / 2) / symbols).abs() < 100
+  }
+}
+
+test "draws and batches are spread evenly over a large total" {
+  set_time_limit(120s)
+
+  (symbols, length) = shapes[each(0..shapes.size)]
+  generator = numerals(symbols, length)
+  var rng = random.new(1)
+  drawn = List.filled_by(1000, _ => generator.draw(size => rng.bytes(size)))
+  expect_even_digits(drawn, symbols, length)
+  expect_even_digits(generator.draw_batch(1000, size => rng.bytes(size)), symbols, length)
+}
