@@ -61,8 +61,19 @@ pub fn distinct_below<E>(
     every number in result { number.value() < bound.value() }
   }
 
+  // It picks once for each number, from all that are left, and deals what it picked.
+  claim before below(size, _) { size.value() == bound.value() - below.calls.size }
+  claim if succeeds { numbers_of(result) == dealt(bound.value(), picks()) }
+
   var deck = Deck { size: bound, moved: Map() }, numbers = List<Nat>()
+  spec var picked = List<Int>()
   for drawn in 0..count {
+    invariant below.calls.size == drawn and deck.size.value() == bound.value() - drawn
+    invariant picked == picks() and numbers_of(numbers) == dealt(bound.value(), picked)
+    invariant every position: Nat {
+      deck.at(position).value() == card_at(bound.value(), picked, position.value())
+    }
+
     invariant numbers.size == drawn and numbers.all_distinct(number => number)
     invariant every position: Nat {
       if deck.has(position) {
@@ -70,7 +81,14 @@ pub fn distinct_below<E>(
       }
     }
 
-    numbers.push(deck.swap_remove(below(deck.size, random_bytes)))
+    pick = below(deck.size, random_bytes)
+    numbers.push(deck.swap_remove(pick))
+    spec picked = picked + [pick.value()]
+    prove every position: Nat {
+      deck.at(position).value() == card_at(bound.value(), picked, position.value())
+    } by {
+      position.equals_by_value(pick)
+    }
   }
 
   numbers
@@ -114,4 +132,30 @@ pub spec fn attempt_size(bound: Int) -> Int { (big.bit_size(bound - 1) + 7) / 8 
 // The number that an attempt's bytes stand for. It's only used if it's below `bound`.
 pub spec fn candidate(bound: Int, bytes: [u8]) -> Int {
   big_endian(bytes) % big.power(2, big.bit_size(bound - 1))
+}
+
+// What a shuffle is. proofs/sampling.stet shows that fair picks make it fair.
+
+// The results of the calls of `below` so far.
+pub spec fn picks() -> [Int] { below.calls.map(call => call.result?.value() else 0) }
+
+pub spec fn numbers_of(numbers: [Nat]) -> [Int] { numbers.map(number => number.value()) }
+
+// The numbers that `picked` take out of a deck of `size`, which starts in order.
+pub spec fn dealt(size: Int, picked: [Int]) -> [Int] {
+  claim result.size == picked.size
+
+  last = picked.last() else return []
+  earlier = picked[..picked.size - 1]
+  dealt(size, earlier) + [card_at(size, earlier, last)]
+}
+
+// What's at a position afterward.
+spec fn card_at(size: Int, picked: [Int], position: Int) -> Int {
+  last = picked.last() else return position
+  card_at(
+    size,
+    picked[..picked.size - 1],
+    if position == last { size - picked.size } else { position },
+  )
 }

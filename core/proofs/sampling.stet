@@ -68,3 +68,77 @@ proof fn count_in_round(modulus: Int, round: Int, remainder: Int, done: Int) {
     prove (round * modulus + done - 1) % modulus == done - 1
   }
 }
+
+// Fair picks make every list of picks equally likely. The next two lemmas show that each batch, in
+// each order, comes from exactly one such list.
+
+pub proof fn every_batch_can_be_dealt(size: Int, batch: [Int]) {
+  require batch.all_distinct(number => number), every number in batch { 0 <= number < size }
+
+  claim are_picks(size, picks_for(size, batch)) and dealt(size, picks_for(size, batch)) == batch
+
+  if batch.last() is some(last) {
+    earlier = batch[..batch.size - 1]
+    every_batch_can_be_dealt(size, earlier)
+    undealt_card_is_in_deck(size, picks_for(size, earlier), last)
+  }
+}
+
+pub proof fn other_picks_deal_another_batch(size: Int, a: [Int], b: [Int]) {
+  require are_picks(size, a), are_picks(size, b), a != b
+
+  claim dealt(size, a) != dealt(size, b)
+
+  if a.size == b.size {
+    last = a.size - 1
+    if a[..last] == b[..last] {
+      card_has_one_position(size, a[..last], a[last])
+      card_has_one_position(size, a[..last], b[last])
+      prove dealt(size, a)[last] != dealt(size, b)[last]
+    } else {
+      other_picks_deal_another_batch(size, a[..last], b[..last])
+      prove dealt(size, a)[..last] != dealt(size, b)[..last]
+    }
+  }
+}
+
+// Whether each pick is a position in what's left of the deck.
+spec fn are_picks(size: Int, picked: [Int]) -> Bool {
+  every at, pick in picked { 0 <= pick < size - at }
+}
+
+spec fn picks_for(size: Int, batch: [Int]) -> [Int] {
+  claim result.size == batch.size
+
+  last = batch.last() else return []
+  earlier = picks_for(size, batch[..batch.size - 1])
+  earlier + [position_of(size, earlier, last)]
+}
+
+spec fn position_of(size: Int, picked: [Int], card: Int) -> Int {
+  last = picked.last() else return card
+  before = position_of(size, picked[..picked.size - 1], card)
+  if before == size - picked.size { last } else { before }
+}
+
+proof fn undealt_card_is_in_deck(size: Int, picked: [Int], card: Int) {
+  require are_picks(size, picked), 0 <= card < size, not dealt(size, picked).has(card)
+
+  claim 0 <= position_of(size, picked, card) < size - picked.size
+  claim card_at(size, picked, position_of(size, picked, card)) == card
+
+  if picked.size > 0 {
+    undealt_card_is_in_deck(size, picked[..picked.size - 1], card)
+  }
+}
+
+proof fn card_has_one_position(size: Int, picked: [Int], position: Int) {
+  require are_picks(size, picked), 0 <= position < size - picked.size
+
+  claim position_of(size, picked, card_at(size, picked, position)) == position
+
+  if picked.last() is some(last) {
+    from = if position == last { size - picked.size } else { position }
+    card_has_one_position(size, picked[..picked.size - 1], from)
+  }
+}
