@@ -19,6 +19,8 @@ pub type Alphabet {
 }
 
 pub fn Alphabet.new(rules: Rules) -> Alphabet {
+  proved require not rules.forbidden.has("")
+
   filter = Filter.new(rules)
   classes_of = memberships(rules)
   listed = classes_of.map((text, _) => Symbol { text, search_form: rules.search_form(text) })
@@ -76,6 +78,8 @@ data Symbol { text: Text, search_form: Text }
 type Filter { matcher: Matcher, separator: Text }
 
 fn Filter.new(rules: Rules) -> Filter {
+  proved require not rules.forbidden.has("")
+
   Filter {
     matcher: Matcher.new(rules.forbidden.map(fragment => rules.search_form(fragment))),
     separator: rules.search_form(rules.separator),

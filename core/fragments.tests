@@ -1,10 +1,10 @@
 import random
 
-fn has_fragment(fragments: [Text], text: Str) -> Bool {
+fn is_spoiled(fragments: [Text], text: Str) -> Bool {
   Matcher.new(fragments).after(clear, text) == spoiled
 }
 
-test has_fragment {
+test is_spoiled {
   [], "abc"              => false
   ["aab"], "aaab"        => true
   ["abcd", "bc"], "abc"  => true
