@@ -3,7 +3,9 @@
 // After a symbol, its group's first label means "the same again", and its own label stands for the
 // group's first symbol. So a limit on repeats doesn't need a state for each word of a long list.
 
-import ./fragments { Context, Matcher }
+part proofs/alphabet
+
+import ./fragments { Context, Matcher, extended }
 import ./rules { Rules }
 
 // The symbols with the `size` labels from `start` on. `is_in` has an item for each class. `sample`
@@ -21,13 +23,34 @@ pub type Alphabet {
 pub fn Alphabet.new(rules: Rules) -> Alphabet {
   proved require not rules.forbidden.has("")
 
-  filter = Filter.new(rules)
+  claim result.fits(rules)
+
+  var filter = Filter.new(rules)
   classes_of = memberships(rules)
   listed = classes_of.map((text, _) => Symbol { text, search_form: rules.search_form(text) })
-  by_classes = listed.group_by(symbol => classes_of[symbol.text]).values()
+  prove every symbol in listed {
+    classes_of.has(symbol.text) and symbol.search_form.bytes == rules.form_of(symbol.text.bytes)
+  }
+
+  prove listed.all_distinct(symbol => symbol.text)
+  prove every text: Text { copies(listed, text) == Int(rules.lists(text)) } by {
+    prove classes_of.has(text) == any symbol in listed { symbol.text == text }
+    distinct_has_one_copy(listed, text)
+  }
+
+  grouped = listed.group_by(symbol => classes_of[symbol.text])
+  by_classes = grouped.values()
+  proof grouping_keeps_copies(listed, grouped, symbol => classes_of.get(symbol.text) else [])
+  prove every members in by_classes { shares_classes(rules, classes_of, members) }
+  split = filter.split_groups(by_classes)
+  prove every members in split { shares_classes(rules, classes_of, members) }
 
   var symbols = List<Text>(), groups = List<Group>(), group_starts = List<Size>()
-  for members in filter.split_groups(by_classes) {
+  for at, members in split {
+    invariant is_laid_out(groups, group_starts) and symbols.size == group_starts.size
+    invariant every text: Text { symbols.count_of(text) == all_copies(split[..at], text) }
+    invariant every group in groups { filter.fits_group(rules, symbols, group) }
+
     start = symbols.size
     is_in = classes_of[members[0].text]
     groups.push(Group { start, size: members.size, is_in, sample: members[0].search_form })
@@ -35,11 +58,22 @@ pub fn Alphabet.new(rules: Rules) -> Alphabet {
     symbols.append(members.map(symbol => symbol.text))
   }
 
+  proof one_copy_is_distinct(rules, symbols)
   Alphabet { symbols, groups, group_starts, filter }
 }
 
 // Returns the context for the symbol after one of `group`, or none if that one ends a fragment.
 pub fn Alphabet.context_after(self, context: Context, group: Group) -> Context? {
+  claim if @is_ready() and @knows(context) {
+    if result is some(next) {
+      @knows(next)
+        and @admits(@meaning(context), group.sample.bytes)
+        and @meaning(next) == @past(@meaning(context), group.sample.bytes)
+    } else {
+      not @admits(@meaning(context), group.sample.bytes)
+    }
+  }
+
   @filter.after(context, group.sample)
 }
 
@@ -62,9 +96,16 @@ fn Alphabet.symbol_after(self, previous: Size, label: Size) -> Size {
 
 // Lists each symbol once, with whether it's in each class.
 fn memberships(rules: Rules) -> Map<Text, List<Bool>> {
+  claim every symbol: Text { result.has(symbol) == rules.lists(symbol) }
+  claim every symbol, is_in in result { are_memberships(rules, symbol, is_in) }
+
   var classes_of = Map<Text, List<Bool>>()
   for at, class in rules.classes {
-    for symbol in class.symbols {
+    invariant has_memberships_up_to(rules, classes_of, at, 0)
+
+    for position, symbol in class.symbols {
+      invariant has_memberships_up_to(rules, classes_of, at, position)
+
       classes_of.get_or_insert(symbol, List.filled(rules.classes.size, false))[at] = true
     }
   }
@@ -75,10 +116,17 @@ fn memberships(rules: Rules) -> Map<Text, List<Bool>> {
 data Symbol { text: Text, search_form: Text }
 
 // The forbidden fragments and the separator, both in their search form.
-type Filter { matcher: Matcher, separator: Text }
+type Filter {
+  matcher: Matcher,
+  separator: Text,
+  // The contexts that the groups have been split for.
+  met: ProofOnly<List<Context>> = proof_only([]),
+}
 
 fn Filter.new(rules: Rules) -> Filter {
   proved require not rules.forbidden.has("")
+
+  claim result.is_for(rules) and result.met == []
 
   Filter {
     matcher: Matcher.new(rules.forbidden.map(fragment => rules.search_form(fragment))),
@@ -89,24 +137,114 @@ fn Filter.new(rules: Rules) -> Filter {
 // Returns none if the symbol ends a fragment. If only the separator after it does, the context is
 // spoiled. Then no symbol can follow, but this one can still be the last.
 fn Filter.after(self, context: Context, symbol: Str) -> Context? {
+  claim if @matcher.is_ready() and @matcher.knows(context) {
+    @has_effect(context, symbol.bytes, result)
+  }
+
   reached = @matcher.after(context, symbol)
   if reached == fragments.spoiled { none } else { @matcher.after(reached, @separator) }
 }
 
 // Splits groups until the symbols in each have one effect on every context that a symbol can meet.
-fn Filter.split_groups(self, take unsplit: List<List<Symbol>>) -> List<List<Symbol>> {
+fn Filter.split_groups(edit self, take unsplit: List<List<Symbol>>) -> List<List<Symbol>> {
+  proved require @matcher.is_ready(), @met == [], every group in unsplit { group.size > 0 }
+
+  claim identical(@matcher, old @matcher) and @separator == old @separator
+  claim refines(result, old unsplit) and @has_met([])
+  claim every group in result { @is_uniform(group) }
+
   var groups = unsplit, waiting: List<Context> = [fragments.clear], seen = Set.of([fragments.clear])
+  proof fragments.starts_clear(@matcher)
   while waiting.pop() is some(context) {
+    invariant identical(@matcher, old @matcher) and @separator == old @separator
+    invariant refines(groups, old unsplit) and seen.has(fragments.clear)
+    invariant every other in waiting { seen.has(other) }
+    invariant every other in seen {
+      @matcher.knows(other) and (waiting.has(other) or @met.has(other))
+    }
+
+    invariant every group in groups {
+      every done in @met { @is_split_for(group, done, seen) }
+    }
+
     var split = List<List<Symbol>>()
-    for group in groups {
-      for effect, members in group.group_by(symbol => @after(context, symbol.search_form)) {
+    spec was_seen = seen
+    spec was_waiting = waiting
+    for at, group in groups {
+      invariant refines(split, groups[..at])
+        and is_search_step(was_seen, was_waiting, seen, waiting)
+      invariant every other in seen { @matcher.knows(other) }
+      invariant every part in split { @is_split_for(part, context, seen) }
+
+      parts = @group_by_effect(context, group)
+      spec before = split
+      spec var done = 0
+      for effect, members in parts {
+        invariant 0 <= done <= parts.size and split == before + parts.values()[..done]
+        invariant _rest.size() == parts.size - done
+        invariant is_search_step(was_seen, was_waiting, seen, waiting)
+        invariant every other in seen { @matcher.knows(other) }
+        invariant every part in split { @is_split_for(part, context, seen) }
+
         if effect is some(next) and seen.add(next) { waiting.push(next) }
         split.push(members)
+        spec done += 1
       }
     }
 
     groups = split
+    @met = proof_only(@met + [context])
   }
 
   groups
+}
+
+fn Filter.group_by_effect(self, context: Context, group: [Symbol]) -> Map<Context?, List<Symbol>> {
+  proved require @matcher.is_ready(), @matcher.knows(context)
+
+  claim refines(result.values(), [group])
+  claim every effect, members in result {
+    members.size > 0
+      and every symbol in members { @has_effect(context, symbol.search_form.bytes, effect) }
+  }
+
+  parts = group.group_by(symbol => @after(context, symbol.search_form))
+  prove every symbol in group {
+    @has_effect(context, symbol.search_form.bytes, @after(context, symbol.search_form))
+  }
+
+  proof grouping_keeps_copies(group, parts, symbol => @after(context, symbol.search_form))
+  parts
+}
+
+// What an alphabet is. An "ending" is the summary of a text, as core/fragments defines it.
+
+// Whether this is the alphabet of the rules.
+pub spec fn Alphabet.fits(self, rules: Rules) -> Bool {
+  @filter.is_for(rules)
+    and @filter.has_met([])
+    and @symbols.all_distinct(symbol => symbol)
+    and (every symbol in @symbols { rules.lists(symbol) })
+    and (every class in rules.classes {
+      every symbol in class.symbols { @symbols.has(symbol) }
+    })
+    and @symbols.size == @group_starts.size
+    and is_laid_out(@groups, @group_starts)
+    and every group in @groups { @filter.fits_group(rules, @symbols, group) }
+}
+
+pub spec fn Alphabet.is_ready(self) -> Bool { @filter.matcher.is_ready() }
+
+pub spec fn Alphabet.knows(self, context: Int) -> Bool { @filter.matcher.knows(context) }
+
+pub spec fn Alphabet.meaning(self, context: Int) -> List<u8>? { @filter.matcher.meaning(context) }
+
+// Whether a symbol with this search form can come next, without ending a fragment.
+pub spec fn Alphabet.admits(self, ending: List<u8>?, form: [u8]) -> Bool {
+  @filter.admits(ending, form)
+}
+
+// The ending after that symbol and a separator.
+pub spec fn Alphabet.past(self, ending: List<u8>?, form: [u8]) -> List<u8>? {
+  @filter.past(ending, form)
 }

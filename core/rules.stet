@@ -31,5 +31,17 @@ pub data Rules {
 // Returns `text` in the form in which it's searched for fragments. Each character is changed on its
 // own, so a text can be converted in pieces.
 internal fn Rules.search_form(self, text: Str) -> Text {
+  claim result.bytes == @form_of(text.bytes)
+
   if @ignore_case { unicode.fold_simple(text) } else { text }
+}
+
+// The search form, for use in claims.
+internal spec fn Rules.form_of(self, text: [u8]) -> List<u8> {
+  if @ignore_case { unicode.folded(text) } else { text }
+}
+
+// Whether some class has the symbol.
+internal spec fn Rules.lists(self, symbol: Text) -> Bool {
+  any class in @classes { class.symbols.has(symbol) }
 }

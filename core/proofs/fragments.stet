@@ -309,3 +309,10 @@ proof fn follow_byte(matcher: Matcher, prefix: Context, byte: u8) {
     }
   }
 }
+
+pub proof fn starts_clear(matcher: Matcher) {
+  require matcher.is_ready()
+
+  claim matcher.knows(clear) and matcher.meaning(clear) == some([])
+  claim summary(matcher.fragments, []) == some([])
+}

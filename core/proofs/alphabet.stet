@@ -1,0 +1,192 @@
+// Why an alphabet has each symbol once, in a group with others that the rules treat the same way.
+
+part of alphabet
+
+// Classes.
+
+spec fn are_memberships(rules: Rules, symbol: Text, is_in: [Bool]) -> Bool {
+  is_in.size == rules.classes.size
+    and every at, class in rules.classes { is_in[at] == class.symbols.has(symbol) }
+}
+
+// Whether the class at `at` has the symbol, counting only the classes before `done` and the first
+// `count` symbols of that one.
+spec fn is_noted(rules: Rules, symbol: Text, at: Int, done: Int, count: Int) -> Bool {
+  rules.classes.get(at) is some(class) and any position, listed in class.symbols {
+    listed == symbol and (at < done or (at == done and position < count))
+  }
+}
+
+spec fn has_memberships_up_to(
+  rules: Rules,
+  classes_of: Map<Text, List<Bool>>,
+  done: Int,
+  count: Int,
+) -> Bool {
+  (every at, class in rules.classes {
+    every position, symbol in class.symbols {
+      if at < done or (at == done and position < count) { classes_of.has(symbol) }
+    }
+  })
+    and every symbol, is_in in classes_of {
+      rules.lists(symbol)
+        and is_in.size == rules.classes.size
+        and every at in 0..is_in.size { is_in[at] == is_noted(rules, symbol, at, done, count) }
+    }
+}
+
+spec fn shares_classes(rules: Rules, classes_of: Map<Text, List<Bool>>, members: [Symbol]) -> Bool {
+  members.size > 0 and every symbol in members {
+    symbol.search_form.bytes == rules.form_of(symbol.text.bytes)
+      and classes_of.has(symbol.text)
+      and classes_of.get(symbol.text) == classes_of.get(members[0].text)
+  }
+}
+
+// Splitting neither loses a symbol nor repeats one.
+
+spec fn copies(group: [Symbol], text: Text) -> Int { group.sum(symbol => Int(symbol.text == text)) }
+
+spec fn all_copies(groups: [List<Symbol>], text: Text) -> Int {
+  groups.sum(group => copies(group, text))
+}
+
+// Whether `parts` come from splitting `groups`.
+spec fn refines(parts: [List<Symbol>], groups: [List<Symbol>]) -> Bool {
+  (every text: Text { all_copies(parts, text) == all_copies(groups, text) })
+    and every part in parts {
+      part.size > 0 and any group in groups { is_part_of(part, group) }
+    }
+}
+
+spec fn is_part_of(part: [Symbol], group: [Symbol]) -> Bool {
+  every symbol in part { group.has(symbol) }
+}
+
+proof fn grouping_keeps_copies<K: Key>(
+  symbols: [Symbol],
+  groups: Map<K, List<Symbol>>,
+  key: fn(Symbol) -> K,
+) {
+  require every symbol in symbols { groups.has(key(symbol)) }
+  require every name, group in groups {
+    identical(group, symbols.filter(symbol => key(symbol) == name))
+  }
+
+  claim every text: Text { all_copies(groups.values(), text) == copies(symbols, text) } by {
+    sum_by_groups(symbols, key, groups, symbol => Int(symbol.text == text))
+  }
+}
+
+proof fn distinct_has_one_copy(symbols: [Symbol], text: Text) {
+  require symbols.all_distinct(symbol => symbol.text)
+
+  claim copies(symbols, text) == Int(any symbol in symbols { symbol.text == text })
+
+  if symbols.size > 0 { distinct_has_one_copy(symbols[..symbols.size - 1], text) }
+}
+
+proof fn one_copy_is_distinct(rules: Rules, symbols: [Text]) {
+  require every text: Text { symbols.count_of(text) == Int(rules.lists(text)) }
+
+  claim symbols.all_distinct(symbol => symbol)
+  claim every symbol in symbols { rules.lists(symbol) }
+  claim every class in rules.classes {
+    every symbol in class.symbols { symbols.has(symbol) }
+  }
+}
+
+// Fragments.
+
+spec fn Filter.is_for(self, rules: Rules) -> Bool {
+  @matcher.is_ready()
+    and @separator.bytes == rules.form_of(rules.separator.bytes)
+    and @matcher.fragments.size == rules.forbidden.size
+    and every at, fragment in rules.forbidden {
+      @matcher.fragments[at].bytes == rules.form_of(fragment.bytes)
+    }
+}
+
+spec fn Filter.admits(self, ending: List<u8>?, form: [u8]) -> Bool {
+  extended(@matcher.fragments, ending, form) is not none
+}
+
+spec fn Filter.past(self, ending: List<u8>?, form: [u8]) -> List<u8>? {
+  extended(@matcher.fragments, extended(@matcher.fragments, ending, form), @separator.bytes)
+}
+
+spec fn Filter.has_effect(self, context: Int, form: [u8], effect: Context?) -> Bool {
+  ending = @matcher.meaning(context)
+  next = effect else return not @admits(ending, form)
+  @admits(ending, form) and @matcher.knows(next) and @matcher.meaning(next) == @past(ending, form)
+}
+
+spec fn Filter.has_met(self, ending: List<u8>?) -> Bool {
+  any context in @met { @matcher.meaning(context) == ending }
+}
+
+// Whether two search forms have the same effect on a context, which leads to one that's been met.
+spec fn Filter.are_alike_at(self, context: Int, a: [u8], b: [u8]) -> Bool {
+  ending = @matcher.meaning(context)
+  @admits(ending, a) == @admits(ending, b)
+    and (not @admits(ending, a)
+      or (@past(ending, a) == @past(ending, b) and @has_met(@past(ending, a))))
+}
+
+spec fn Filter.is_uniform(self, group: [Symbol]) -> Bool {
+  every symbol in group {
+    every context in @met {
+      @are_alike_at(context, symbol.search_form.bytes, group[0].search_form.bytes)
+    }
+  }
+}
+
+// Whether all of the group has one effect on the context, which leads to one that's been seen.
+spec fn Filter.is_split_for(self, group: [Symbol], context: Int, seen: Set<Context>) -> Bool {
+  (every symbol in group { @has_effect(context, symbol.search_form.bytes, none) })
+    or any next in seen {
+      every symbol in group { @has_effect(context, symbol.search_form.bytes, next) }
+    }
+}
+
+// Contexts are only added, and each new one waits its turn.
+spec fn is_search_step(
+  was_seen: Set<Context>,
+  was_waiting: [Context],
+  seen: Set<Context>,
+  waiting: [Context],
+) -> Bool {
+  (every context in was_seen { seen.has(context) })
+    and (every context in was_waiting { waiting.has(context) })
+    and (every context in waiting { seen.has(context) })
+    and every context in seen { was_seen.has(context) or waiting.has(context) }
+}
+
+// Labels.
+
+// The groups take up the labels in order, with no gaps.
+spec fn is_laid_out(groups: [Group], group_starts: [Size]) -> Bool {
+  group_starts.size == labels_before(groups, groups.size) and every at, group in groups {
+    group.size > 0
+      and group.start == labels_before(groups, at)
+      and group.start + group.size <= group_starts.size
+      and every label in group.start..group.start + group.size {
+        group_starts[label] == group.start
+      }
+  }
+}
+
+// How many labels the first `count` groups have.
+pub spec fn labels_before(groups: [Group], count: Int) -> Int {
+  if groups.get(count - 1) is some(group) { group.start + group.size } else { 0 }
+}
+
+// Whether the group's `is_in` and `sample` speak for each of its symbols.
+spec fn Filter.fits_group(self, rules: Rules, symbols: [Text], group: Group) -> Bool {
+  group.start + group.size <= symbols.size
+    and every label in group.start..group.start + group.size {
+      are_memberships(rules, symbols[label], group.is_in) and every context in @met {
+        @are_alike_at(context, rules.form_of(symbols[label].bytes), group.sample.bytes)
+      }
+    }
+}
