@@ -11,6 +11,7 @@ import ./core/risk
 import ./core/rules as core_rules
 import ./core/sampling
 import ./core/states
+import ./core/validity { is_valid_spelling }
 import ./core/walks { Walks }
 
 pub type Class = core_rules.Class
@@ -144,7 +145,7 @@ fn Generator.spell(self, number: Nat) -> Text {
 
 // Whether `text` meets the rules that the generator was made from.
 pub spec fn Generator.allows(self, text: Str) -> Bool {
-  any symbols: List<Text> { checker.is_valid_spelling(@checker.rules, symbols, text) }
+  any symbols: List<Text> { is_valid_spelling(@checker.rules, symbols, text) }
 }
 
 // The total, for use in claims.

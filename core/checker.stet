@@ -2,6 +2,7 @@
 // states or counts, so a bug in those can't let a bad string out.
 
 import ./rules { Class, Rules }
+import ./validity { is_repeat, is_run, is_valid_spelling, meets_class }
 
 // `members` has the symbols of each class. `fragments` has each forbidden one in its search form.
 pub type Checker {
@@ -106,47 +107,4 @@ fn Checker.has_fragment_of_size(self, text: [u8], size: Size) -> Bool {
   }
 
   false
-}
-
-// What it means to meet the rules.
-
-// Whether `text` is made of `symbols`, and meets every rule.
-pub spec fn is_valid_spelling(rules: Rules, symbols: [Text], text: Str) -> Bool {
-  symbols.size == rules.length
-    and text.bytes == symbols.join(rules.separator).bytes
-    and (every symbol in symbols {
-      any class in rules.classes { class.symbols.has(symbol) }
-    })
-    and (every class in rules.classes { meets_class(class, symbols) })
-    and (if rules.max_repeat is some(limit) {
-      every start in 0..symbols.size - limit { not is_repeat(symbols, start, start + limit + 1) }
-    } else {
-      true
-    })
-    and (every fragment in rules.forbidden {
-      not rules.search_form(text).contains(rules.search_form(fragment))
-    })
-}
-
-spec fn meets_class(class: Class, symbols: [Text]) -> Bool {
-  symbols.count(symbol => class.symbols.has(symbol)) >= class.min_count
-    and (if class.max_run is some(limit) {
-      every start in 0..symbols.size - limit {
-        not is_run(class, symbols, start, start + limit + 1)
-      }
-    } else {
-      true
-    })
-}
-
-// Whether the symbols from `start` up to `end` are all in the class.
-spec fn is_run(class: Class, symbols: [Text], start: Int, end: Int) -> Bool {
-  0 <= start and end <= symbols.size and every at in start..end { class.symbols.has(symbols[at]) }
-}
-
-// Whether the symbols from `start` up to `end` are all the same.
-spec fn is_repeat(symbols: [Text], start: Int, end: Int) -> Bool {
-  0 <= start
-    and end <= symbols.size
-    and every at in start + 1..end { symbols[at] == symbols[at - 1] }
 }
