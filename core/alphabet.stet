@@ -7,6 +7,7 @@ part proofs/alphabet
 
 import ./fragments { Context, Matcher, extended }
 import ./rules { Rules }
+import ./validity { is_clean, is_good_start }
 
 // The symbols with the `size` labels from `start` on. `is_in` has an item for each class. `sample`
 // is the search form of one of them, and any other would do as well.
@@ -79,8 +80,17 @@ pub fn Alphabet.context_after(self, context: Context, group: Group) -> Context? 
 
 // Returns the symbols that a walk's labels stand for.
 pub fn Alphabet.spell(self, labels: [Size]) -> List<Text> {
+  claim if @is_consistent() { result == @spelled(labels) }
+
   var spelled = List<Text>(), previous: Size? = none
-  for label in labels {
+  for at, label in labels {
+    invariant if @is_consistent() { spelled == @spelled(labels[..at]) }
+    invariant if previous is some(before) {
+      before < @symbols.size and spelled.last() == @symbols[before]
+    } else {
+      at == 0
+    }
+
     symbol = if previous is some(before) { @symbol_after(before, label) } else { label }
     spelled.push(@symbols[symbol])
     previous = symbol
@@ -223,15 +233,20 @@ fn Filter.group_by_effect(self, context: Context, group: [Symbol]) -> Map<Contex
 pub spec fn Alphabet.fits(self, rules: Rules) -> Bool {
   @filter.is_for(rules)
     and @filter.has_met([])
-    and @symbols.all_distinct(symbol => symbol)
+    and @is_consistent()
     and (every symbol in @symbols { rules.lists(symbol) })
     and (every class in rules.classes {
       every symbol in class.symbols { @symbols.has(symbol) }
     })
-    and @symbols.size == @group_starts.size
     and is_laid_out(@groups, @group_starts)
     and every group in @groups { @filter.fits_group(rules, @symbols, group) }
 }
+
+pub spec fn Alphabet.is_consistent(self) -> Bool {
+  @symbols.all_distinct(symbol => symbol) and @symbols.size == @group_starts.size
+}
+
+pub spec fn Group.has(self, label: Int) -> Bool { @start <= label < @start + @size }
 
 pub spec fn Alphabet.is_ready(self) -> Bool { @filter.matcher.is_ready() }
 
@@ -247,4 +262,41 @@ pub spec fn Alphabet.admits(self, ending: List<u8>?, form: [u8]) -> Bool {
 // The ending after that symbol and a separator.
 pub spec fn Alphabet.past(self, ending: List<u8>?, form: [u8]) -> List<u8>? {
   @filter.past(ending, form)
+}
+
+// The ending of the text so far, with the separator that would come before another symbol.
+pub spec fn Alphabet.ending_of(self, rules: Rules, symbols: [Text]) -> List<u8>? {
+  fragments.summary(@filter.matcher.fragments, rules.form_of(padded(symbols, rules.separator)))
+}
+
+// What labels stand for.
+
+pub spec fn Alphabet.spelled(self, labels: [Int]) -> [Text] {
+  claim result.size == labels.size
+
+  last = labels.last() else return []
+  earlier = @spelled(labels[..labels.size - 1])
+  earlier + [@symbol_for(earlier, last)]
+}
+
+// The symbol that a label stands for, when it follows `earlier`.
+pub spec fn Alphabet.symbol_for(self, earlier: [Text], label: Int) -> Text {
+  @symbols.get(@swapped(earlier, label)) else ""
+}
+
+pub spec fn Alphabet.label_for(self, earlier: [Text], symbol: Text) -> Int {
+  @swapped(earlier, @position_of(symbol))
+}
+
+pub spec fn Alphabet.group_start_of(self, symbol: Text) -> Int {
+  @group_starts.get(@position_of(symbol)) else 0
+}
+
+spec fn Alphabet.position_of(self, symbol: Text) -> Int { @symbols.find(symbol) else 0 }
+
+// The last symbol trades places with the first of its group.
+spec fn Alphabet.swapped(self, earlier: [Text], position: Int) -> Int {
+  last = earlier.last() else return position
+  if position == @group_start_of(last) { return @position_of(last) }
+  if position == @position_of(last) { @group_start_of(last) } else { position }
 }

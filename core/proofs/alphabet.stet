@@ -4,7 +4,7 @@ part of alphabet
 
 // Classes.
 
-spec fn are_memberships(rules: Rules, symbol: Text, is_in: [Bool]) -> Bool {
+pub spec fn are_memberships(rules: Rules, symbol: Text, is_in: [Bool]) -> Bool {
   is_in.size == rules.classes.size
     and every at, class in rules.classes { is_in[at] == class.symbols.has(symbol) }
 }
@@ -189,4 +189,141 @@ spec fn Filter.fits_group(self, rules: Rules, symbols: [Text], group: Group) -> 
         @are_alike_at(context, rules.form_of(symbols[label].bytes), group.sample.bytes)
       }
     }
+}
+
+pub proof fn label_has_a_group(alphabet: Alphabet, rules: Rules, label: Int) {
+  require alphabet.fits(rules), 0 <= label < alphabet.symbols.size
+
+  claim any group in alphabet.groups { group.has(label) }
+
+  label_is_in_first_groups(alphabet.groups, alphabet.group_starts, alphabet.groups.size, label)
+}
+
+proof fn label_is_in_first_groups(groups: [Group], group_starts: [Size], count: Int, label: Int) {
+  require is_laid_out(groups, group_starts), 0 <= count <= groups.size
+  require 0 <= label < labels_before(groups, count)
+
+  claim any group in groups { group.has(label) }
+
+  if not groups[count - 1].has(label) {
+    label_is_in_first_groups(groups, group_starts, count - 1, label)
+  }
+}
+
+// After any start, the labels and the symbols match one to one.
+
+pub proof fn label_names_a_symbol(alphabet: Alphabet, rules: Rules, earlier: [Text], label: Int) {
+  require alphabet.fits(rules), is_good_start(rules, earlier), 0 <= label < alphabet.symbols.size
+
+  claim rules.lists(alphabet.symbol_for(earlier, label))
+  claim alphabet.label_for(earlier, alphabet.symbol_for(earlier, label)) == label
+
+  if earlier.last() is some(last) {
+    label_has_a_group(alphabet, rules, alphabet.position_of(last))
+  }
+}
+
+pub proof fn symbol_has_a_label(alphabet: Alphabet, rules: Rules, earlier: [Text], symbol: Text) {
+  require alphabet.fits(rules), is_good_start(rules, earlier), rules.lists(symbol)
+
+  claim 0 <= alphabet.label_for(earlier, symbol) < alphabet.symbols.size
+  claim alphabet.symbol_for(earlier, alphabet.label_for(earlier, symbol)) == symbol
+
+  if earlier.last() is some(last) {
+    label_has_a_group(alphabet, rules, alphabet.position_of(last))
+  }
+}
+
+// A label's group tells all that the rules need to know about its symbol.
+pub proof fn group_speaks_for(
+  alphabet: Alphabet,
+  rules: Rules,
+  earlier: [Text],
+  group: Group,
+  label: Int,
+) {
+  require alphabet.fits(rules),
+    is_good_start(rules, earlier),
+    alphabet.groups.has(group),
+    group.has(label)
+
+  spec symbol = alphabet.symbol_for(earlier, label)
+  spec ending = alphabet.ending_of(rules, earlier)
+
+  claim rules.lists(symbol) and are_memberships(rules, symbol, group.is_in)
+  claim alphabet.group_start_of(symbol) == group.start
+  claim (earlier.last() == symbol)
+    == (earlier.last() is some(last)
+      and alphabet.group_start_of(last) == group.start
+      and label == group.start)
+
+  claim alphabet.admits(ending, group.sample.bytes)
+    == is_clean(rules, (earlier + [symbol]).join(rules.separator))
+  claim if alphabet.admits(ending, group.sample.bytes) {
+    alphabet.past(ending, group.sample.bytes) == alphabet.ending_of(rules, earlier + [symbol])
+  }
+
+  if earlier.last() is some(last) {
+    label_has_a_group(alphabet, rules, alphabet.position_of(last))
+  }
+
+  position = alphabet.swapped(earlier, label)
+  prove group.has(position) and alphabet.symbols.get(position) == symbol
+  prove alphabet.position_of(symbol) == position
+  ending_is_met(alphabet, rules, earlier)
+  ending_grows(alphabet, rules, earlier, symbol)
+}
+
+pub proof fn starts_clear(alphabet: Alphabet, rules: Rules) {
+  require alphabet.fits(rules)
+
+  claim alphabet.is_ready() and alphabet.knows(fragments.clear)
+  claim alphabet.meaning(fragments.clear) == alphabet.ending_of(rules, [])
+  claim alphabet.ending_of(rules, []) == some([])
+
+  fragments.starts_clear(alphabet.filter.matcher)
+  prove rules.form_of([]).size == 0
+}
+
+// The groups have been split for every ending that a good start can have.
+proof fn ending_is_met(alphabet: Alphabet, rules: Rules, symbols: [Text]) {
+  require alphabet.fits(rules), is_good_start(rules, symbols)
+
+  claim alphabet.filter.has_met(alphabet.ending_of(rules, symbols))
+
+  starts_clear(alphabet, rules)
+  if symbols.last() is some(last) {
+    earlier = symbols[..symbols.size - 1]
+    ending_is_met(alphabet, rules, earlier)
+    ending_grows(alphabet, rules, earlier, last)
+    prove symbols == earlier + [last]
+    prove alphabet.symbols.get(alphabet.position_of(last)) == last
+    label_has_a_group(alphabet, rules, alphabet.position_of(last))
+  }
+}
+
+spec fn padded(symbols: [Text], separator: Str) -> List<u8> {
+  if symbols.size == 0 { [] } else { symbols.join(separator) + separator.bytes }
+}
+
+proof fn ending_grows(alphabet: Alphabet, rules: Rules, earlier: [Text], symbol: Text) {
+  require alphabet.filter.is_for(rules)
+
+  spec ending = alphabet.ending_of(rules, earlier)
+  spec form = rules.form_of(symbol.bytes)
+
+  claim alphabet.admits(ending, form) == is_clean(rules, (earlier + [symbol]).join(rules.separator))
+  claim alphabet.past(ending, form) == alphabet.ending_of(rules, earlier + [symbol])
+
+  start = padded(earlier, rules.separator)
+  text = (earlier + [symbol]).join(rules.separator)
+  prove text == start + symbol.bytes
+  validity.joined_is_utf8(earlier, rules.separator)
+  validity.form_in_pieces(rules, earlier.join(rules.separator), rules.separator.bytes)
+  validity.form_in_pieces(rules, start, symbol.bytes)
+  validity.form_in_pieces(rules, text, rules.separator.bytes)
+  forbidden = alphabet.filter.matcher.fragments
+  fragments.summary_is_enough(forbidden, rules.form_of(start), form)
+  fragments.summary_is_enough(forbidden, rules.form_of(text), rules.form_of(rules.separator.bytes))
+  prove fragments.has_fragment(forbidden, rules.form_of(text)) == not is_clean(rules, text)
 }
