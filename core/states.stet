@@ -3,9 +3,11 @@
 // A node is a state: all that has to be remembered about the start of a string to know how it may
 // go on. Starts that share a state share their completions, which are then counted only once.
 
-import ./alphabet { Alphabet, Group }
+part proofs/states
+
+import ./alphabet as alphabets { Alphabet, Group, labels_before }
 import ./fragments { Context }
-import ./rules { Rules }
+import ./rules { Class, Rules }
 import ./walks { Edge, Node }
 
 data State {
@@ -27,31 +29,98 @@ data Move { first_label: Size, width: Size, times: Size }
 
 // Returns the states that a string can be in, in the order of a breadth-first search.
 pub fn graph(rules: Rules, alphabet: Alphabet) -> List<Node> {
+  proved require alphabet.fits(rules)
+
+  claim is_graph_of(result, rules, alphabet)
+
   var search = Search { length: rules.length, most_per_symbol: most_per_symbol(rules, alphabet) }
   search.add(State.start(rules), 0)
+  proof alphabets.starts_clear(alphabet, rules)
 
   var at = 0
   while at < search.nodes.size and search.nodes[at].depth < rules.length {
-    state = search.states[at]
-    depth = search.nodes[at].depth + 1
-    for group in alphabet.groups {
-      context = alphabet.context_after(state.context, group) else continue
-      for move in state.moves(group) {
-        if move.width == 0 { continue }
-        next = state.after(group, move.times, context, rules) else continue
-        target = search.node_for(next, depth) else continue
-        search.nodes[at].edges.push(Edge {
-          first_label: move.first_label,
-          width: move.width,
-          target,
-        })
-      }
+    invariant search.is_in_order(rules, alphabet) and 0 <= at <= search.nodes.size
+    invariant at == search.nodes.size or search.is_no_deeper_than(search.nodes[at].depth + 1)
+    invariant every node in 0..at { search.is_expanded(node, rules, alphabet) }
+
+    spec before = search
+    edges = search.edges_from(at, rules, alphabet)
+    spec grown = search
+    search.nodes[at].edges = edges
+    prove every node in 0..at { search.is_expanded(node, rules, alphabet) } by {
+      edges_still_fit(
+        before,
+        search,
+        node,
+        before.nodes[node].edges,
+        alphabet.symbols.size,
+        rules,
+        alphabet,
+      )
     }
 
+    proof edges_still_fit(
+      grown,
+      search,
+      at,
+      search.nodes[at].edges,
+      alphabet.symbols.size,
+      rules,
+      alphabet,
+    )
     at += 1
   }
 
+  prove search.is_finished(rules, alphabet)
   search.nodes
+}
+
+// Returns a node's edges, and adds the states that they're the first to reach.
+fn Search.edges_from(edit self, node: Size, rules: Rules, alphabet: Alphabet) -> List<Edge> {
+  proved require alphabet.fits(rules), alphabet.is_ready(), @is_in_order(rules, alphabet)
+  proved require node < @nodes.size,
+    @nodes[node].depth < @length,
+    @is_no_deeper_than(@nodes[node].depth + 1)
+
+  claim @has_grown_from(old self) and (old @nodes).is_prefix_of(@nodes)
+  claim @is_in_order(rules, alphabet) and @is_no_deeper_than(@nodes[node].depth + 1)
+  claim @fits_edges(node, result, alphabet.symbols.size, rules, alphabet)
+
+  state = @states[node]
+  depth = @nodes[node].depth + 1
+  var edges = List<Edge>()
+  for at, group in alphabet.groups {
+    invariant @has_grown_from(old self) and (old @nodes).is_prefix_of(@nodes)
+    invariant @is_in_order(rules, alphabet) and @is_no_deeper_than(depth)
+    invariant @fits_edges(node, edges, labels_before(alphabet.groups, at), rules, alphabet)
+
+    prove group.start == labels_before(alphabet.groups, at)
+      and group.size > 0
+      and group.is_in.size == rules.classes.size
+    context = alphabet.context_after(state.context, group) else continue
+    moves = state.moves(group)
+    for position, move in moves {
+      spec done = if position < 2 { moves[position].first_label } else { group.start + group.size }
+
+      invariant @has_grown_from(old self) and (old @nodes).is_prefix_of(@nodes)
+      invariant @is_in_order(rules, alphabet) and @is_no_deeper_than(depth)
+      invariant @fits_edges(node, edges, done, rules, alphabet)
+
+      if move.width == 0 { continue }
+      prove every label in move.first_label..move.first_label + move.width {
+        group.has(label) and state.times_after(group, label) == move.times
+      }
+
+      next = state.after(group, move.times, context, rules) else continue
+      spec before = self
+      found = @node_for(next, depth)
+      proof edges_still_fit(before, self, node, edges, move.first_label, rules, alphabet)
+      target = found else continue
+      edges.push(Edge { first_label: move.first_label, width: move.width, target })
+    }
+  }
+
+  edges
 }
 
 fn State.start(rules: Rules) -> State {
@@ -74,6 +143,13 @@ fn State.moves(self, group: Group) -> [Move; 2] {
 // Returns the state after one more symbol of `group`, which has then appeared so many `times` in a
 // row. Returns none if that breaks a rule.
 fn State.after(self, group: Group, times: Size, context: Context, rules: Rules) -> State? {
+  proved require @is_shaped(rules), group.is_in.size == rules.classes.size
+
+  claim (result is none) == @breaks_limit(group, times, rules)
+  claim if result is some(next) {
+    next.context == context and @is_before(next, group, times, rules)
+  }
+
   var next = State { ..self, context }
   if breakable(rules.max_repeat, rules.length) is some(limit) {
     if times > limit { return none }
@@ -81,6 +157,17 @@ fn State.after(self, group: Group, times: Size, context: Context, rules: Rules) 
   }
 
   for at, class in rules.classes {
+    invariant next.is_shaped(rules)
+      and next.context == context
+      and @has_repeat_after(next, group, times, rules)
+    invariant every done in 0..at {
+      @has_class_after(next, group, done, rules) and not @ends_run(group, done, rules)
+    }
+
+    invariant every later in at..rules.classes.size {
+      next.missing[later] == @missing[later] and next.runs[later] == @runs[later]
+    }
+
     if not group.is_in[at] {
       next.runs[at] = 0
       continue
@@ -103,10 +190,16 @@ fn breakable(limit: Size?, length: Size) -> Size? {
 
 // Returns the most minimum counts that one symbol can help to meet.
 fn most_per_symbol(rules: Rules, alphabet: Alphabet) -> Size {
+  claim every group in alphabet.groups { helped_by(group, rules.classes) <= result }
+
   var most = 0
-  for group in alphabet.groups {
+  for position, group in alphabet.groups {
+    invariant every done in alphabet.groups[..position] { helped_by(done, rules.classes) <= most }
+
     var helped = 0
     for at, class in rules.classes {
+      invariant helped == helped_by(group, rules.classes[..at])
+
       if group.is_in[at] and class.min_count > 0 { helped += 1 }
     }
 
@@ -128,6 +221,17 @@ type Search {
 // Returns a state's node, which is added if it's new. Returns none for a new state that has no room
 // left for its missing symbols, so that hopeless rules aren't searched in full.
 fn Search.node_for(edit self, take state: State, depth: Size) -> Size? {
+  proved require @is_indexed(), @is_no_deeper_than(depth)
+
+  claim @has_grown_from(old self) and (old @nodes).is_prefix_of(@nodes)
+  claim @is_indexed() and @is_no_deeper_than(depth)
+  claim @states == old @states or @states == old @states + [old state]
+  claim if result is some(node) {
+    @states.get(node) == old state
+  } else {
+    is_hopeless((old state).missing, @length - depth, @most_per_symbol)
+  }
+
   if @node_of.get(state) is some(node) { return node }
 
   left = @length - depth
@@ -142,4 +246,11 @@ fn Search.add(edit self, take state: State, depth: Size) {
   @node_of[state] = @nodes.size
   @nodes.push(Node { depth, is_final: state.missing.all(count => count == 0), edges: [] })
   @states.push(state)
+}
+
+// Whether the nodes are those of a finished search. proofs/states.stet says what that means.
+pub spec fn is_graph_of(nodes: [Node], rules: Rules, alphabet: Alphabet) -> Bool {
+  any search: Search {
+    search.nodes == nodes and search.is_finished(rules, alphabet)
+  }
 }
