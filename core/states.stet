@@ -3,12 +3,13 @@
 // A node is a state: all that has to be remembered about the start of a string to know how it may
 // go on. Starts that share a state share their completions, which are then counted only once.
 
-part proofs/states
+part proofs/states, proofs/spelling
 
 import ./alphabet as alphabets { Alphabet, Group, labels_before }
 import ./fragments { Context }
 import ./rules { Class, Rules }
-import ./walks { Edge, Node }
+import ./validity { is_good_start, is_valid, repeat_size, run_size, shortfall }
+import ./walks { Edge, Node, Step, Walks, edges_of, end_of, is_path, labels_of }
 
 data State {
   // For each class, how many more of its symbols the string needs.

@@ -66,8 +66,12 @@ pub fn Walks.at(self, number: Nat) -> List<Step> {
 
 // Returns the label of each step of a walk.
 pub fn Walks.labels(self, walk: [Step]) -> List<Size> {
+  claim result == labels_of(@nodes, walk)
+
   var labels = List<Size>(), node = 0
-  for step in walk {
+  for at, step in walk {
+    invariant labels == labels_of(@nodes, walk[..at]) and node == end_of(@nodes, walk[..at])
+
     edge = @nodes[node].edges[step.edge]
     labels.push(edge.first_label + step.choice)
     node = edge.target
@@ -141,15 +145,24 @@ pub spec fn Walks.is_walk(self, steps: [Step]) -> Bool {
 }
 
 // Whether the steps can be taken in turn, from node 0.
-spec fn is_path(nodes: [Node], steps: [Step]) -> Bool {
+pub spec fn is_path(nodes: [Node], steps: [Step]) -> Bool {
   last = steps.last() else return true
   earlier = steps[..steps.size - 1]
   is_path(nodes, earlier) and is_step(nodes, end_of(nodes, earlier), last)
 }
 
-spec fn end_of(nodes: [Node], steps: [Step]) -> Int {
+pub spec fn end_of(nodes: [Node], steps: [Step]) -> Int {
   last = steps.last() else return 0
   target_of(nodes, end_of(nodes, steps[..steps.size - 1]), last)
+}
+
+pub spec fn labels_of(nodes: [Node], steps: [Step]) -> [Int] {
+  claim result.size == steps.size
+
+  last = steps.last() else return []
+  earlier = steps[..steps.size - 1]
+  first_label = edges_of(nodes, end_of(nodes, earlier)).get(last.edge)?.first_label else 0
+  labels_of(nodes, earlier) + [first_label + last.choice]
 }
 
 spec fn is_step(nodes: [Node], node: Int, step: Step) -> Bool {
@@ -160,7 +173,7 @@ spec fn target_of(nodes: [Node], node: Int, step: Step) -> Int {
   if edges_of(nodes, node).get(step.edge) is some(edge) { edge.target } else { 0 }
 }
 
-spec fn edges_of(nodes: [Node], node: Int) -> [Edge] {
+pub spec fn edges_of(nodes: [Node], node: Int) -> [Edge] {
   if 0 <= node < nodes.size { nodes[node].edges } else { [] }
 }
 

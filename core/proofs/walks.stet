@@ -74,3 +74,8 @@ proof fn steps_are_in_order(nodes: [Node], node: Int, a: Step, b: Step, left: In
       <= ways_before(nodes, node, b, left)
   }
 }
+
+// Makes a step from a proof's numbers, which have no limits.
+pub spec fn Step.nearest(edge: Int, choice: Int) -> Step {
+  Step { edge: edge.clamp(0, 1 << 56), choice: choice.clamp(0, 1 << 56) }
+}
