@@ -45,3 +45,20 @@ pub fn number_from_source(bound: Nat) -> Nat {
 
   sampling.below(bound, size => Source.bytes(size))
 }
+
+pub fn string_from_source(generator: Generator) -> Text {
+  // A draw makes attempts as above, at a number below the whole total, and returns its string.
+  claim before Source.bytes(size) {
+    size == attempt_size(generator.count())
+      and every Source.bytes(_) returned bytes {
+        candidate(generator.count(), bytes) >= generator.count()
+      }
+  }
+
+  claim if succeeds and generator.count() > 1 {
+    last Source.bytes(_) returned bytes
+      and result.bytes == generator.text_at(candidate(generator.count(), bytes))
+  }
+
+  generator.draw(size => Source.bytes(size))
+}

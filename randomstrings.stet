@@ -2,6 +2,8 @@
 
 pub module
 
+part core/proofs/numbering
+
 import big { Nat }
 import unicode
 import ./core/alphabet { Alphabet }
@@ -11,8 +13,8 @@ import ./core/risk
 import ./core/rules as core_rules
 import ./core/sampling
 import ./core/states
-import ./core/validity { is_valid_spelling }
-import ./core/walks { Walks }
+import ./core/validity { is_valid_spelling, meets_rules, text_of }
+import ./core/walks as core_walks { Step, Walks }
 
 pub type Class = core_rules.Class
 pub type Rules = core_rules.Rules
@@ -57,10 +59,20 @@ pub fn characters(text: Str) -> List<Text> {
 pub type Generator { alphabet: Alphabet, walks: Walks, checker: Checker }
   // Rules that allow nothing never get as far as a draw.
   claim @walks.count() > 0
+  // The walks are those of the rules that it was made from.
+  claim not @checker.rules.forbidden.has("")
+    and states.are_walks_of(@walks, @checker.rules, @alphabet)
 
 // Counts the strings that meet `rules`. This is the slow step, so keep the result for later draws.
 pub fn Generator.new(rules: Rules) -> Generator fails RulesError {
-  claim if succeeds { result.checker.rules == rules }
+  claim if succeeds { result.rules() == rules }
+
+  // Rules are only refused for the reason that's given.
+  claim (fails :empty_symbol) == rules.classes.any(class => class.symbols.has(""))
+  claim if fails :empty_fragment { rules.forbidden.has("") }
+  claim if fails :nothing_allowed {
+    every symbols: List<Text> { not meets_rules(rules, symbols) }
+  }
 
   // An empty symbol would make a string shorter than it was meant to be.
   if rules.classes.any(class => class.symbols.has("")) { fail :empty_symbol }
@@ -72,6 +84,12 @@ pub fn Generator.new(rules: Rules) -> Generator fails RulesError {
   }
 
   walks = Walks.new(states.graph(rules, alphabet), rules.length)
+  prove every symbols: List<Text> {
+    if meets_rules(rules, symbols) { walks.count() > 0 }
+  } by {
+    valid_symbols_are_counted(walks, rules, alphabet, symbols)
+  }
+
   if walks.total().is_zero() { fail :nothing_allowed }
 
   Generator { alphabet, walks, checker: Checker.new(rules) }
@@ -107,6 +125,14 @@ pub fn Generator.draw_batch<E>(
     every text in result { @allows(text) }
   }
 
+  // Its strings are those of one shuffle of all the numbers.
+  claim sampling.distinct_below.calls.size <= 1
+  claim if succeeds {
+    last sampling.distinct_below(bound, _, _) returned numbers
+      and bound.value() == @count()
+      and result.map(text => text.bytes) == numbers.map(number => @text_at(number.value()))
+  }
+
   // A batch is refused exactly when it's too large, and then no number is drawn. proved.stet shows
   // that `random_bytes` isn't called in any other way.
   claim (fails TooFewStrings) == (count > @count())
@@ -129,7 +155,7 @@ pub fn Generator.collision_risk(self, count: Size) -> F64 { risk.of_collision(@t
 // string has one number. The order is the same for the same rules, but it isn't alphabetical.
 pub fn Generator.string_at(self, number: Nat) -> Text? {
   claim (result is not none) == (number.value() < @count())
-  claim if result is some(text) { @allows(text) }
+  claim if result is some(text) { @allows(text) and text.bytes == @text_at(number.value()) }
 
   if number.compare(@total()) < 0 { @spell(number) } else { none }
 }
@@ -137,16 +163,30 @@ pub fn Generator.string_at(self, number: Nat) -> Text? {
 fn Generator.spell(self, number: Nat) -> Text {
   proved require number.value() < @count()
 
-  claim @allows(result)
+  claim @allows(result) and result.bytes == @text_at(number.value())
 
-  symbols = @alphabet.spell(@walks.labels(@walks.at(number)))
+  walk = @walks.at(number)
+  proof number_picks_one_walk(@walks, number.value(), walk)
+  symbols = @alphabet.spell(@walks.labels(walk))
   @checker.text_if_valid(symbols) else panic("a walk spelled a string that breaks a rule")
 }
 
 // Whether `text` meets the rules that the generator was made from.
 pub spec fn Generator.allows(self, text: Str) -> Bool {
-  any symbols: List<Text> { is_valid_spelling(@checker.rules, symbols, text) }
+  any symbols: List<Text> { is_valid_spelling(@rules(), symbols, text) }
 }
 
 // The total, for use in claims.
 pub spec fn Generator.count(self) -> Int { @walks.count() }
+
+pub spec fn Generator.rules(self) -> Rules { @checker.rules }
+
+// The string that has this number. core/proofs/numbering.stet shows that each valid one has a
+// number.
+pub spec fn Generator.text_at(self, number: Int) -> List<u8> {
+  text_of(@rules(), @symbols_at(number))
+}
+
+pub spec fn Generator.symbols_at(self, number: Int) -> [Text] {
+  states.symbols_of(@walks, @alphabet, @walks.numbered(number))
+}

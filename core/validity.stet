@@ -7,8 +7,13 @@ import ./rules { Class, Rules }
 
 // Whether `text` is made of `symbols`, and meets every rule.
 pub spec fn is_valid_spelling(rules: Rules, symbols: [Text], text: Str) -> Bool {
+  meets_rules(rules, symbols) and text.bytes == text_of(rules, symbols)
+}
+
+pub spec fn text_of(rules: Rules, symbols: [Text]) -> List<u8> { symbols.join(rules.separator) }
+
+pub spec fn meets_rules(rules: Rules, symbols: [Text]) -> Bool {
   symbols.size == rules.length
-    and text.bytes == symbols.join(rules.separator).bytes
     and (every symbol in symbols {
       any class in rules.classes { class.symbols.has(symbol) }
     })
@@ -19,7 +24,7 @@ pub spec fn is_valid_spelling(rules: Rules, symbols: [Text], text: Str) -> Bool 
       true
     })
     and (every fragment in rules.forbidden {
-      not rules.form_of(text.bytes).contains(rules.form_of(fragment.bytes))
+      not rules.form_of(text_of(rules, symbols)).contains(rules.form_of(fragment.bytes))
     })
 }
 

@@ -54,11 +54,12 @@ pub spec fn is_valid(rules: Rules, symbols: [Text]) -> Bool {
     and every class in rules.classes { shortfall(class, symbols) == 0 }
 }
 
-pub proof fn readings_agree(rules: Rules, symbols: [Text], text: Str) {
-  require every fragment in rules.forbidden { rules.form_of(fragment.bytes).size > 0 }
+pub proof fn readings_agree(rules: Rules, symbols: [Text]) {
+  require not rules.forbidden.has("")
 
-  claim is_valid_spelling(rules, symbols, text)
-    == (is_valid(rules, symbols) and text.bytes == symbols.join(rules.separator).bytes)
+  claim meets_rules(rules, symbols) == is_valid(rules, symbols)
+
+  prove every fragment in rules.forbidden { rules.search_form(fragment).size > 0 }
 
   good_start_keeps_limits(rules, symbols)
 }

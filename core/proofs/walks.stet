@@ -23,6 +23,76 @@ pub proof fn no_two_walks_share_a_number(walks: Walks, a: [Step], b: [Step]) {
   ranges_are_apart(walks, a, b)
 }
 
+pub proof fn every_number_has_a_walk(walks: Walks, number: Int) {
+  require 0 <= number < walks.count()
+
+  claim walks.is_walk(walks.numbered(number)) and walks.number_of(walks.numbered(number)) == number
+
+  number_is_in_range(walks, number, walks.length)
+}
+
+// The walk that has this number.
+pub spec fn Walks.numbered(self, number: Int) -> [Step] { @start_of(number, @length) }
+
+// Its first `size` steps.
+spec fn Walks.start_of(self, number: Int, size: Int) -> [Step] {
+  if size <= 0 { return [] }
+  path = @start_of(number, size - 1)
+  path + [
+    step_numbered(
+      @nodes,
+      edges_of(@nodes, end_of(@nodes, path)),
+      @length - size,
+      number - @number_of(path),
+    ),
+  ]
+}
+
+spec fn step_numbered(nodes: [Node], edges: [Edge], left: Int, number: Int) -> Step {
+  last = edges.last() else return Step.nearest(0, 0)
+  earlier = edges[..edges.size - 1]
+  beyond = number - ways_through(nodes, earlier, left)
+  if beyond < 0 { return step_numbered(nodes, earlier, left, number) }
+  Step.nearest(earlier.size, beyond / max(ways(nodes, last.target, left), 1))
+}
+
+proof fn number_is_in_range(walks: Walks, number: Int, size: Int) {
+  require 0 <= number < walks.count(), 0 <= size <= walks.length
+
+  spec path = walks.start_of(number, size)
+
+  claim path.size == size and is_path(walks.nodes, path)
+  claim walks.number_of(path) <= number < walks.range_end(path)
+
+  if size > 0 {
+    number_is_in_range(walks, number, size - 1)
+    before = walks.start_of(number, size - 1)
+    edges = edges_of(walks.nodes, end_of(walks.nodes, before))
+    step_has_number(walks.nodes, edges, walks.length - size, number - walks.number_of(before))
+    prove path[..size - 1] == before
+  }
+}
+
+proof fn step_has_number(nodes: [Node], edges: [Edge], left: Int, number: Int) {
+  require 0 <= number < ways_through(nodes, edges, left), edges.size <= 1 << 56
+
+  spec step = step_numbered(nodes, edges, left, number)
+
+  claim edges.get(step.edge) is some(edge)
+    and step.choice < edge.width
+    and 0
+      <= number
+        - ways_through(nodes, edges[..step.edge], left)
+        - step.choice * ways(nodes, edge.target, left)
+      < ways(nodes, edge.target, left)
+
+  earlier = edges[..edges.size - 1]
+  if number < ways_through(nodes, earlier, left) {
+    step_has_number(nodes, earlier, left, number)
+    prove earlier[..step.edge] == edges[..step.edge]
+  }
+}
+
 // The end of the range of numbers of the walks that start with `path`.
 spec fn Walks.range_end(self, path: [Step]) -> Int {
   @number_of(path) + ways(@nodes, end_of(@nodes, path), @length - path.size)

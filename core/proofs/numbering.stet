@@ -1,0 +1,74 @@
+// The numbers below a generator's total and the valid strings match one to one. So the total is
+// exact, and a fair number gives a fair string.
+
+part of randomstrings
+
+// Nothing is counted that breaks a rule.
+pub proof fn every_number_has_a_valid_string(generator: Generator, number: Int) {
+  require 0 <= number < generator.count()
+
+  claim meets_rules(generator.rules(), generator.symbols_at(number))
+
+  walk = generator.walks.numbered(number)
+  core_walks.every_number_has_a_walk(generator.walks, number)
+  states.walk_spells_a_valid_string(generator.walks, generator.rules(), generator.alphabet, walk)
+  validity.readings_agree(generator.rules(), generator.symbols_at(number))
+}
+
+// No valid string is left out.
+pub proof fn every_valid_string_has_a_number(generator: Generator, symbols: [Text]) {
+  require meets_rules(generator.rules(), symbols)
+
+  claim any number in 0..generator.count() { generator.symbols_at(number) == symbols }
+
+  valid_symbols_are_counted(generator.walks, generator.rules(), generator.alphabet, symbols)
+  walk = states.path_for(generator.walks, generator.alphabet, symbols)
+  number = generator.walks.number_of(walk)
+  number_picks_one_walk(generator.walks, number, walk)
+  prove generator.symbols_at(number) == symbols
+}
+
+// None is counted twice.
+pub proof fn no_string_has_two_numbers(generator: Generator, a: Int, b: Int) {
+  require 0 <= a < generator.count(), 0 <= b < generator.count(), a != b
+
+  claim generator.symbols_at(a) != generator.symbols_at(b)
+
+  walks = generator.walks
+  core_walks.every_number_has_a_walk(walks, a)
+  core_walks.every_number_has_a_walk(walks, b)
+  states.walk_spells_a_valid_string(walks, generator.rules(), generator.alphabet, walks.numbered(a))
+  states.walk_spells_a_valid_string(walks, generator.rules(), generator.alphabet, walks.numbered(b))
+}
+
+proof fn valid_symbols_are_counted(
+  walks: Walks,
+  rules: Rules,
+  alphabet: Alphabet,
+  symbols: [Text],
+) {
+  require not rules.forbidden.has(""),
+    states.are_walks_of(walks, rules, alphabet),
+    meets_rules(rules, symbols)
+
+  spec walk = states.path_for(walks, alphabet, symbols)
+
+  claim walks.is_walk(walk) and 0 <= walks.number_of(walk) < walks.count()
+  claim states.symbols_of(walks, alphabet, walk) == symbols
+
+  validity.readings_agree(rules, symbols)
+  states.valid_string_has_a_walk(walks, rules, alphabet, symbols)
+  core_walks.every_walk_has_a_number(walks, walk)
+}
+
+proof fn number_picks_one_walk(walks: Walks, number: Int, walk: [Step]) {
+  require walks.is_walk(walk), walks.number_of(walk) == number
+
+  claim walks.numbered(number) == walk
+
+  core_walks.every_walk_has_a_number(walks, walk)
+  core_walks.every_number_has_a_walk(walks, number)
+  if walks.numbered(number) != walk {
+    core_walks.no_two_walks_share_a_number(walks, walks.numbered(number), walk)
+  }
+}
