@@ -4,6 +4,8 @@
 // This is the Sardinas-Patterson test, limited to sequences of one length. It grows two readings
 // that start differently, always adding to the one that's behind, to see if they can end together.
 
+part proofs/ambiguity
+
 // Two readings, of `ahead` and `behind` symbols. The first spells `text`, and the second spells all
 // but its last `gap` bytes.
 data Readings { text: Text, gap: Size, ahead: Size, behind: Size }
@@ -11,31 +13,116 @@ data Readings { text: Text, gap: Size, ahead: Size, behind: Size }
 // Returns a text that can be read in two ways as the same number of symbols, up to `length`. The
 // symbols have to be distinct, and not empty.
 pub fn find(symbols: [Text], separator: Str, length: Size) -> Text? {
-  // With a separator after the last symbol too, a text is just these pieces end to end.
-  pieces = symbols.map(symbol => "{symbol}{separator}").sorted()
+  proved require symbols.all_distinct(symbol => symbol), not symbols.has("")
 
-  var queue = Deque<Readings>()
-  for piece in pieces {
-    for longer in starting_with(pieces, piece.bytes)[1..] {
-      queue.push_back(Readings { text: longer, gap: longer.size - piece.size, ahead: 1, behind: 1 })
-    }
+  claim if result is some(text) {
+    is_ambiguous(symbols, separator, length, text.bytes)
+  } else {
+    is_unambiguous(symbols, separator, length)
   }
+
+  // With a separator after the last symbol too, a text is just these pieces end to end.
+  unsorted = symbols.map(symbol => "{symbol}{separator}")
+  prove every at, symbol in symbols { unsorted[at].bytes == symbol.bytes + separator.bytes }
+  prove unsorted.all_distinct(piece => piece)
+  pieces = unsorted.sorted()
+  prove are_pieces_of(pieces, symbols, separator) and are_in_order(pieces)
+
+  found = find_among(pieces, length)
+  proof if found is some(text) {
+    pieces_are_ambiguous(pieces, symbols, separator, length, text.bytes)
+  } else {
+    pieces_are_unambiguous(pieces, symbols, separator, length)
+  }
+
+  (try found).trim_suffix(separator)
+}
+
+// The same search, for pieces that are sorted and have nothing between them.
+fn find_among(pieces: [Text], length: Size) -> Text? {
+  proved require are_in_order(pieces), not pieces.has("")
+
+  claim if result is some(text) {
+    is_ambiguous(pieces, "", length, text.bytes)
+  } else {
+    is_unambiguous(pieces, "", length)
+  }
+
+  var queue = first_readings(pieces)
+  spec var all = queue.items()
+  spec var done = 0
 
   // What can follow depends only on the gap and the difference in symbols. The queue is in order of
   // size, so the first readings to have those have the most room left.
   var seen = Set<(List<u8>, Int)>()
   while queue.pop_front() is some(readings) {
-    if max(readings.ahead, readings.behind) > length { continue }
-    if readings.gap == 0 and readings.ahead == readings.behind {
-      return readings.text.trim_suffix(separator)
+    invariant 0 <= done <= all.size and queue.items() == all[done..] and is_by_size(all, done)
+    invariant has_every_start(all, pieces) and every queued in all { queued.is_real(pieces) }
+    invariant every earlier in all[..done] { earlier.is_settled(all, pieces, length) }
+    invariant every key in seen {
+      any earlier in all[..done] { earlier.has_key(key) and earlier.is_continued(all, pieces) }
     }
 
+    prove readings == all[done]
+    spec done += 1
+    if max(readings.ahead, readings.behind) > length { continue }
+    if readings.gap == 0 and readings.ahead == readings.behind { return readings.text }
+
     if seen.add((copy readings.unread(), readings.ahead - readings.behind)) {
-      for next in take readings.continuations(pieces) { queue.push_back(next) }
+      continuations = readings.continuations(pieces)
+      spec added = continuations
+      spec before = all
+      for at, next in take continuations {
+        invariant queue.items() == before[done..] + added[..at]
+
+        queue.push_back(next)
+      }
+
+      spec all = all + added
+      proof more_keeps_continued(before, added, pieces)
+      prove readings.is_continued(all, pieces)
+    }
+
+    prove readings.is_continued(all, pieces)
+  }
+
+  proof search_missed_nothing(all, pieces, length)
+  none
+}
+
+// Returns each way for two readings to start with different pieces.
+fn first_readings(pieces: [Text]) -> Deque<Readings> {
+  proved require are_in_order(pieces)
+
+  claim has_every_start(result.items(), pieces)
+  claim every readings in result.items() { readings.is_real(pieces) and readings.size() == 2 }
+
+  var queue = Deque<Readings>()
+  for at, piece in pieces {
+    invariant every readings in queue.items() { readings.is_real(pieces) and readings.size() == 2 }
+    invariant every shorter in pieces[..at] {
+      every longer in pieces { has_start(queue.items(), shorter, longer) }
+    }
+
+    others = starting_with(pieces, piece.bytes)[1..]
+    for position, longer in others {
+      invariant every readings in queue.items() {
+        readings.is_real(pieces) and readings.size() == 2
+      }
+
+      invariant every shorter in pieces[..at] {
+        every other in pieces { has_start(queue.items(), shorter, other) }
+      }
+
+      invariant every other in others[..position] { has_start(queue.items(), piece, other) }
+
+      readings = Readings { text: longer, gap: longer.size - piece.size, ahead: 1, behind: 1 }
+      proof start_is_real(readings, piece, pieces)
+      queue.push_back(readings)
     }
   }
 
-  none
+  queue
 }
 
 // Returns what the reading that's behind has yet to spell.
@@ -43,18 +130,42 @@ fn Readings.unread(self) -> [u8] { @text.bytes.last_items(@gap) }
 
 // Returns each way to add a piece to the reading that's behind.
 fn Readings.continuations(self, pieces: [Text]) -> List<Readings> {
+  proved require are_in_order(pieces), not pieces.has(""), @is_real(pieces)
+
+  claim @is_continued(result, pieces)
+  claim every next in result { next.is_real(pieces) and next.size() == @size() + 1 }
+
   unread = @unread()
   var found = List<Readings>()
   for size in 1..@gap {
+    invariant every next in found { next.is_real(pieces) and next.size() == @size() + 1 }
+    invariant every piece in pieces {
+      if piece.size < size and unread.starts_with(piece.bytes) { @is_continued_by(found, piece) }
+    }
+
     if starting_with(pieces, unread[..size]).first() is some(piece) and piece.size == size {
-      found.push(Readings { ..self, gap: @gap - size, behind: @behind + 1 })
+      next = Readings { ..self, gap: @gap - size, behind: @behind + 1 }
+      proof short_piece_is_real(self, next, piece, pieces)
+      prove @leads_to(next, piece)
+      found.push(next)
     }
   }
 
   // A piece that fills the gap puts the other reading behind.
-  for piece in starting_with(pieces, unread) {
+  filling = starting_with(pieces, unread)
+  for at, piece in filling {
+    invariant every next in found { next.is_real(pieces) and next.size() == @size() + 1 }
+    invariant every short in pieces {
+      if short.size < @gap and unread.starts_with(short.bytes) { @is_continued_by(found, short) }
+    }
+
+    invariant every long in filling[..at] { @is_continued_by(found, long) }
+
     text = "{@text}{piece[@gap..]}"
-    found.push(Readings { text, gap: piece.size - @gap, ahead: @behind + 1, behind: @ahead })
+    next = Readings { text, gap: piece.size - @gap, ahead: @behind + 1, behind: @ahead }
+    proof long_piece_is_real(self, next, piece, pieces)
+    prove @leads_to(next, piece)
+    found.push(next)
   }
 
   found
@@ -64,6 +175,63 @@ fn Readings.continuations(self, pieces: [Text]) -> List<Readings> {
 fn starting_with(pieces: [Text], prefix: [u8]) -> [Text] {
   from pieces
 
+  proved require are_in_order(pieces)
+
+  claim every piece in result { pieces.has(piece) and piece.bytes.starts_with(prefix) }
+  claim every piece in pieces {
+    if piece.bytes.starts_with(prefix) { result.has(piece) }
+  }
+
+  claim every at in 1..result.size { result[at].size > prefix.size }
+  claim every piece in pieces {
+    if piece.bytes == prefix { result.first() == piece }
+  }
+
+  prove every piece in pieces {
+    if piece.bytes.starts_with(prefix) { not piece.bytes.less(prefix) }
+  } by {
+    less_past(piece.bytes, prefix, prefix.size)
+  }
+
+  prove pieces.is_partitioned(piece => piece.bytes < prefix)
   rest = pieces[pieces.partition_point(piece => piece.bytes < prefix)..]
+  prove every piece in rest { not piece.bytes.less(prefix) }
+  prove every i in 0..rest.size {
+    every j in 0..i {
+      if rest[i].bytes.starts_with(prefix) { rest[j].bytes.starts_with(prefix) }
+    }
+  } by {
+    between_shares_prefix(prefix, rest[j].bytes, rest[i].bytes)
+  }
+
   rest[..rest.partition_point(piece => piece.bytes.starts_with(prefix))]
+}
+
+// What ambiguity is.
+
+pub spec data Pair { first: List<Text>, second: List<Text> }
+
+// Whether these are two different sequences of as many symbols, up to `length`, that spell one
+// text.
+pub spec fn Pair.clashes(self, symbols: [Text], separator: Str, length: Int) -> Bool {
+  @is_made_of(symbols)
+    and @first != @second
+    and @first.size == @second.size
+    and @first.size <= length
+    and @first.join(separator) == @second.join(separator)
+}
+
+pub spec fn Pair.is_made_of(self, symbols: [Text]) -> Bool {
+  (every symbol in @first { symbols.has(symbol) })
+    and every symbol in @second { symbols.has(symbol) }
+}
+
+pub spec fn is_ambiguous(symbols: [Text], separator: Str, length: Int, text: [u8]) -> Bool {
+  any pair: Pair {
+    pair.clashes(symbols, separator, length) and pair.first.join(separator) == text
+  }
+}
+
+pub spec fn is_unambiguous(symbols: [Text], separator: Str, length: Int) -> Bool {
+  every pair: Pair { not pair.clashes(symbols, separator, length) }
 }
