@@ -16,6 +16,15 @@ pub fn batch_from_source(generator: Generator, count: Size) -> List<Text> {
   // A batch that's too large is refused before the source is asked for anything.
   claim if count > generator.count() { fails and Source.bytes never called }
 
+  // Each pick is the number that the source's last answer stands for, among all that are left.
+  claim before sampling.Deck.swap_remove(_, pick) {
+    left = generator.count() - sampling.Deck.swap_remove.calls.size
+    left == 1 or last Source.bytes(_) returned bytes and pick.value() == candidate(left, bytes)
+  }
+
+  // Otherwise it only fails if a pick does.
+  claim if fails and count <= generator.count() { sampling.below failed _ }
+
   generator.draw_batch(count, size => Source.bytes(size))
 }
 
@@ -59,6 +68,8 @@ pub fn string_from_source(generator: Generator) -> Text {
     last Source.bytes(_) returned bytes
       and result.bytes == generator.text_at(candidate(generator.count(), bytes))
   }
+
+  claim if fails { sampling.below failed _ }
 
   generator.draw(size => Source.bytes(size))
 }

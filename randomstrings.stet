@@ -62,6 +62,7 @@ pub type Generator { alphabet: Alphabet, walks: Walks, checker: Checker }
   // The walks are those of the rules that it was made from.
   claim not @checker.rules.forbidden.has("")
     and states.are_walks_of(@walks, @checker.rules, @alphabet)
+  claim ambiguity.is_unambiguous(@alphabet.symbols, @checker.rules.separator, @checker.rules.length)
 
 // Counts the strings that meet `rules`. This is the slow step, so keep the result for later draws.
 pub fn Generator.new(rules: Rules) -> Generator fails RulesError {
@@ -70,6 +71,15 @@ pub fn Generator.new(rules: Rules) -> Generator fails RulesError {
   // Rules are only refused for the reason that's given.
   claim (fails :empty_symbol) == rules.classes.any(class => class.symbols.has(""))
   claim if fails :empty_fragment { rules.forbidden.has("") }
+  claim if fails :ambiguous(text) {
+    ambiguity.is_ambiguous(
+      rules.classes.flat_map(class => class.symbols),
+      rules.separator,
+      rules.length,
+      text.bytes,
+    )
+  }
+
   claim if fails :nothing_allowed {
     every symbols: List<Text> { not meets_rules(rules, symbols) }
   }
@@ -80,6 +90,10 @@ pub fn Generator.new(rules: Rules) -> Generator fails RulesError {
 
   alphabet = Alphabet.new(rules)
   if ambiguity.find(alphabet.symbols, rules.separator, rules.length) is some(text) {
+    prove every symbol in alphabet.symbols {
+      rules.classes.flat_map(class => class.symbols).has(symbol)
+    }
+
     fail :ambiguous(text)
   }
 

@@ -28,17 +28,26 @@ pub proof fn every_valid_string_has_a_number(generator: Generator, symbols: [Tex
   prove generator.symbols_at(number) == symbols
 }
 
-// None is counted twice.
+// None is counted twice, even as two sequences of symbols that have the same text.
 pub proof fn no_string_has_two_numbers(generator: Generator, a: Int, b: Int) {
   require 0 <= a < generator.count(), 0 <= b < generator.count(), a != b
 
-  claim generator.symbols_at(a) != generator.symbols_at(b)
+  claim generator.text_at(a) != generator.text_at(b)
 
   walks = generator.walks
   core_walks.every_number_has_a_walk(walks, a)
   core_walks.every_number_has_a_walk(walks, b)
   states.walk_spells_a_valid_string(walks, generator.rules(), generator.alphabet, walks.numbered(a))
   states.walk_spells_a_valid_string(walks, generator.rules(), generator.alphabet, walks.numbered(b))
+  every_number_has_a_valid_string(generator, a)
+  every_number_has_a_valid_string(generator, b)
+  pair = ambiguity.Pair { first: generator.symbols_at(a), second: generator.symbols_at(b) }
+  prove pair.first != pair.second and pair.is_made_of(generator.alphabet.symbols)
+  prove not pair.clashes(
+    generator.alphabet.symbols,
+    generator.rules().separator,
+    generator.rules().length,
+  )
 }
 
 proof fn valid_symbols_are_counted(
