@@ -182,7 +182,11 @@ fn Generator.spell(self, number: Nat) -> Text {
   walk = @walks.at(number)
   proof number_picks_one_walk(@walks, number.value(), walk)
   symbols = @alphabet.spell(@walks.labels(walk))
-  @checker.text_if_valid(symbols) else panic("a walk spelled a string that breaks a rule")
+  checked = @checker.text_if_valid(symbols)
+
+  // The check is a second line of defense, and never refuses a string.
+  prove checked is not none by { every_number_has_a_valid_string(self, number.value()) }
+  checked else panic("a walk spelled a string that breaks a rule")
 }
 
 // Whether `text` meets the rules that the generator was made from.

@@ -2,7 +2,7 @@
 // states or counts, so a bug in those can't let a bad string out.
 
 import ./rules { Class, Rules }
-import ./validity { is_repeat, is_run, is_valid_spelling, meets_class }
+import ./validity { is_repeat, is_run, is_valid_spelling, meets_class, meets_rules }
 
 // `members` has the symbols of each class. `fragments` has each forbidden one in its search form.
 pub type Checker {
@@ -18,6 +18,9 @@ pub type Checker {
   claim every fragment in @rules.forbidden {
     @fragments.has(@rules.search_form(fragment).into_bytes())
   }
+  claim every searched in @fragments {
+    any fragment in @rules.forbidden { searched == @rules.form_of(fragment.bytes) }
+  }
   claim every fragment in @fragments { @fragment_sizes.has(fragment.size) }
 
 pub fn Checker.new(take rules: Rules) -> Checker {
@@ -32,6 +35,7 @@ pub fn Checker.new(take rules: Rules) -> Checker {
 // Returns the text of `symbols`, or none if they break a rule.
 pub fn Checker.text_if_valid(self, symbols: [Text]) -> Text? {
   claim if result is some(text) { is_valid_spelling(@rules, symbols, text) }
+  claim if result is none { not meets_rules(@rules, symbols) }
 
   if symbols.size != @rules.length { return none }
   if not symbols.all(symbol => @members.any(members => members.has(symbol))) { return none }
@@ -52,12 +56,13 @@ pub fn Checker.text_if_valid(self, symbols: [Text]) -> Text? {
 fn fits_class(class: Class, members: Set<Text>, symbols: [Text]) -> Bool {
   proved require every symbol: Text { members.has(symbol) == class.symbols.has(symbol) }
 
-  claim if result { meets_class(class, symbols) }
+  claim result == meets_class(class, symbols)
 
   var count = 0, run_start = 0
   for at, symbol in symbols {
     invariant 0 <= run_start <= at
       and (run_start == 0 or not class.symbols.has(symbols[run_start - 1]))
+    invariant is_run(class, symbols, run_start, at)
     invariant if class.max_run is some(limit) {
       every start in 0..at - limit { not is_run(class, symbols, start, start + limit + 1) }
     }
@@ -68,21 +73,28 @@ fn fits_class(class: Class, members: Set<Text>, symbols: [Text]) -> Bool {
     }
 
     count += 1
-    if class.max_run is some(limit) and at + 1 - run_start > limit { return false }
+    if class.max_run is some(limit) and at + 1 - run_start > limit {
+      prove is_run(class, symbols, at - limit, at + 1)
+      return false
+    }
   }
 
   count >= class.min_count
 }
 
 fn has_repeat_over(limit: Size, symbols: [Text]) -> Bool {
-  claim if not result {
-    every start in 0..symbols.size - limit { not is_repeat(symbols, start, start + limit + 1) }
-  }
+  claim result
+    == any start in 0..symbols.size - limit { is_repeat(symbols, start, start + limit + 1) }
 
   var run_start = 0
   for at, symbol in symbols {
+    invariant 0 <= run_start <= at and is_repeat(symbols, run_start, at)
+
     if at > 0 and symbol != symbols[at - 1] { run_start = at }
-    if at + 1 - run_start > limit { return true }
+    if at + 1 - run_start > limit {
+      prove is_repeat(symbols, at - limit, at + 1)
+      return true
+    }
   }
 
   false
@@ -96,6 +108,10 @@ fn Checker.has_fragment_of_size(self, text: [u8], size: Size) -> Bool {
     }
   }
 
+  claim if result {
+    any fragment in @fragments { text.contains(fragment) }
+  }
+
   for at in 0..text.size - size + 1 {
     invariant every fragment in @fragments {
       if fragment.size == size {
@@ -103,6 +119,7 @@ fn Checker.has_fragment_of_size(self, text: [u8], size: Size) -> Bool {
       }
     }
 
+    prove appears_at(text, text[at..at + size], at)
     if @fragments.has(text[at..at + size]) { return true }
   }
 
