@@ -163,7 +163,12 @@ pub fn Generator.draw_batch<E>(
 // Returns the chance, from 0 to 1, that `count` strings would hold a duplicate if each were drawn
 // on its own. One batch never holds any. For several batches, pass their combined size to get an
 // upper bound. It's right to about 11 digits, down to a risk of 10^-290.
-pub fn Generator.collision_risk(self, count: Size) -> F64 { risk.of_collision(@total(), count) }
+pub fn Generator.collision_risk(self, count: Size) -> F64 {
+  claim if count < 2 { result == 0.0 }
+  claim if count > @count() { result == 1.0 }
+
+  risk.of_collision(@total(), count)
+}
 
 // Returns the string that has this number, or none unless the number is below the total. Each
 // string has one number. The order is the same for the same rules, but it isn't alphabetical.

@@ -1,3 +1,5 @@
+import big { Nat }
+import random
 import randomstrings { Class, Generator, Rules }
 
 // There are `symbols` to the power `length` strings.
@@ -41,3 +43,37 @@ test "the risk for a huge number of strings takes no time" {
 test "the risk is a probability, and one more string never lowers it" (length: u8, count: u16) {
   expect 0.0 <= risk(2, length, count) <= risk(2, length, Int(count) + 1) <= 1.0
 }
+
+// Multiplies out the chance that each draw is new, in whole numbers with 128 bits to spare.
+fn multiplied_risk(total: Nat, count: Size) -> F64 {
+  certain = Nat.from_u64(1).shl(total.bit_length() + 128)
+  var all_new = certain
+  for taken in 0..count {
+    left = total.checked_sub(Nat.from_u64(u64(taken))) else return 1.0
+    all_new = all_new.mul(left).div_rem(total)?.quotient else panic("the total isn't 0")
+  }
+
+  collided = certain.checked_sub(all_new) else panic("a chance is at most 1")
+  collided.to_integer().divide_to_float(certain.to_integer()) else panic("so is this one")
+}
+
+fn expect_product_agrees(symbols: Size, length: Size, count: Size) {
+  total = Nat.from_u64(u64(symbols)).pow(length)
+  expect is_close(risk(symbols, length, count), multiplied_risk(total, count))
+}
+
+test "the risk for a small batch agrees with the product" (seed: Int) {
+  var rng = random.new(seed)
+  expect_product_agrees(rng.between(1, 400), 1, rng.below(300))
+  expect_product_agrees(rng.between(2, 40), rng.between(1, 60), rng.below(300))
+}
+
+test "the risk agrees with the product on both sides of the switch to a series" {
+  set_time_limit(120s)
+
+  // With the smaller totals, the series' later terms matter most.
+  (symbols, length) = each((100, 3), (150, 3), (250, 3), (400, 3), (1000, 3), (36, 20))
+  expect_product_agrees(symbols, length, each(1_000, 3_000, 10_000, 10_001, 25_000))
+}
+
+test "a risk that's too small for a float is 0" { expect risk(10, 400, 1000) == 0.0 }
