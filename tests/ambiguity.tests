@@ -23,6 +23,11 @@ test "a second reading only matters if it has as many symbols" {
   expect Generator(phrases(words, "", 3)) fails :ambiguous(_)
 }
 
+test "a second reading is refused even if a fragment rules that text out" {
+  rules = Rules { ..phrases(["car", "carpet", "pets", "s"], "", 2), forbidden: ["rpets"] }
+  expect Generator(rules) fails :ambiguous("carpets")
+}
+
 test "symbols are refused exactly when two sequences spell one text" (seed: Int) {
   var rng = random.new(seed)
   pieces: List<Text> = ["a", "é"]

@@ -78,6 +78,45 @@ test "passphrases with forbidden fragments agree with the model" (seed: Int) {
   }
 }
 
+// The limits and the fragments are longer too.
+fn long_rules(edit rng: random.Rng, symbols: [Text], length: Size) -> Rules {
+  classes = List.filled_by(rng.between(2, 3), _ => Class {
+    symbols: rng.sample(symbols, rng.between(1, symbols.size)),
+    min_count: rng.below(length / 2),
+    max_run: if rng.chance(0.5) { rng.between(2, length + 1) } else { none },
+  })
+
+  forbidden = List.filled_by(rng.below(5), _ => {
+    List.filled_by(rng.between(3, 8), _ => symbols[rng.below(symbols.size)]).join("")
+  })
+
+  max_repeat: Size? = if rng.chance(0.5) { rng.between(1, length + 1) } else { none }
+  Rules { length, classes, max_repeat, forbidden }
+}
+
+test "longer codes of two symbols agree with the model" (seed: Int) {
+  set_time_limit(120s)
+
+  var rng = random.new(seed)
+  expect_model_agrees(long_rules(edit rng, characters("ab"), rng.between(6, 10)))
+}
+
+// The proofs are about calls that return, so this looks for a panic where the model can't go.
+test "the first, the last and some drawn strings of long rules are valid" (seed: Int) {
+  set_time_limit(120s)
+
+  var rng = random.new(seed)
+  rules = long_rules(edit rng, characters("abcdefé1"), rng.between(11, 18))
+  generator = Generator(rules) catch :nothing_allowed { return }
+  last = generator.total().checked_sub(Nat.from_u64(1)) else panic("the total is 0")
+  var found = List.filled_by(10, _ => generator.draw(size => rng.bytes(size)))
+  for number in [Nat.zero(), last] { found.push(generator.string_at(number) else "") }
+
+  expect found.all(
+    text => text.char_count() == rules.length and model.is_valid(rules, characters(text))
+  )
+}
+
 test "a fragment is found across words, and no separator follows the last word" {
   words = Class { symbols: ["ox", "yak"] }
   rules = Rules { length: 2, classes: [words], separator: "-" }
@@ -91,6 +130,32 @@ test "a fragment's case matters unless it's ignored" {
   rules = Rules { length: 2, classes: [Class { symbols: characters("NO") }], forbidden: ["no"] }
   expect all_strings(Generator(rules)) == ["NN", "NO", "ON", "OO"]
   expect all_strings(Generator(Rules { ..rules, ignore_case: true })) == ["NN", "ON", "OO"]
+}
+
+fn is_forbidden(symbol: Text, fragment: Text, ignore_case: Bool) -> Bool {
+  rules = Rules {
+    length: 1,
+    classes: [Class { symbols: [symbol] }],
+    forbidden: [fragment],
+    ignore_case,
+  }
+
+  _ = Generator(rules) catch :nothing_allowed { return true }
+  false
+}
+
+test is_forbidden {
+  "ΟΔΟΣ", "οδος", true     => true  // Sigma has two lower cases.
+  "\u{212a}m", "KM", true  => true  // The kelvin sign is longer than the letter that it folds to.
+  "\u{212a}m", "Km", false => false
+  "ß", "ss", true          => false
+  "é", "e\u{301}", true    => false
+  "e\u{301}", "é", false   => false
+}
+
+test "a composed letter and one with a combining accent are two symbols" {
+  rules = Rules { length: 2, classes: [Class { symbols: ["é", "e\u{301}"] }], max_repeat: 1 }
+  expect all_strings(Generator(rules)) == ["e\u{301}é", "ée\u{301}"]
 }
 
 test "the number of long strings without 11 is a Fibonacci number" {
@@ -156,6 +221,11 @@ test "an empty fragment is refused" {
 
 test "a length of 0 allows just the empty string" {
   expect all_strings(Generator(Rules { length: 0, classes: [Class { symbols: ["a"] }] })) == [""]
+}
+
+test "a length of 0 allows nothing if a class has a minimum" {
+  class = Class { symbols: ["a"], min_count: 1 }
+  expect Generator(Rules { length: 0, classes: [class] }) fails :nothing_allowed
 }
 
 test "a character keeps its accent" { expect characters("ae\u{301}ß") == ["a", "e\u{301}", "ß"] }

@@ -121,3 +121,17 @@ test "a batch that's too large is refused before any bytes are used" {
   expect generator.draw_batch(1 << 56, _ => panic("asked for bytes")) fails TooFewStrings { .. }
   expect generator.draw_batch(0, _ => panic("asked for bytes")) == []
 }
+
+test "a batch whose source fails partway returns nothing" {
+  var supply: List<u8> = [0, 1, 2]
+  expect Generator(codes(2))
+    .draw_batch(4, size => next_bytes(edit supply, size)) fails OutOfBytes {}
+  expect supply.is_empty()
+}
+
+test "the same rules and the same bytes give the same strings" (seed: Int) {
+  rules = Rules { ..codes(20), max_repeat: 2, forbidden: ["ab1", "2c"] }
+  var first = random.new(seed), second = random.new(seed)
+  expect Generator(rules).draw_batch(5, size => first.bytes(size))
+    == Generator(rules).draw_batch(5, size => second.bytes(size))
+}

@@ -26,7 +26,7 @@ fn sequences(rules: Rules) -> List<List<Text>> {
   all
 }
 
-fn is_valid(rules: Rules, symbols: [Text]) -> Bool {
+pub fn is_valid(rules: Rules, symbols: [Text]) -> Bool {
   for class in rules.classes {
     if symbols.count(symbol => class.symbols.has(symbol)) < class.min_count { return false }
     if has_run_over(class.max_run, symbols, run => run.all(symbol => class.symbols.has(symbol))) {
