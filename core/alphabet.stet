@@ -84,7 +84,6 @@ pub fn Alphabet.spell(self, labels: [Size]) -> List<Text> {
 
   var spelled = List<Text>(), previous: Size? = none
   for at, label in labels {
-    invariant if @is_consistent() { spelled == @spelled(labels[..at]) }
     invariant if previous is some(before) {
       before < @symbols.size and spelled.last() == @symbols[before]
     } else {
@@ -219,10 +218,6 @@ fn Filter.group_by_effect(self, context: Context, group: [Symbol]) -> Map<Contex
   }
 
   parts = group.group_by(symbol => @after(context, symbol.search_form))
-  prove every symbol in group {
-    @has_effect(context, symbol.search_form.bytes, @after(context, symbol.search_form))
-  }
-
   proof grouping_keeps_copies(group, parts, symbol => @after(context, symbol.search_form))
   parts
 }

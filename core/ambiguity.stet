@@ -99,11 +99,6 @@ fn first_readings(pieces: [Text]) -> Deque<Readings> {
 
   var queue = Deque<Readings>()
   for at, piece in pieces {
-    invariant every readings in queue.items() { readings.is_real(pieces) and readings.size() == 2 }
-    invariant every shorter in pieces[..at] {
-      every longer in pieces { has_start(queue.items(), shorter, longer) }
-    }
-
     others = starting_with(pieces, piece.bytes)[1..]
     for position, longer in others {
       invariant every readings in queue.items() {
@@ -138,7 +133,6 @@ fn Readings.continuations(self, pieces: [Text]) -> List<Readings> {
   unread = @unread()
   var found = List<Readings>()
   for size in 1..@gap {
-    invariant every next in found { next.is_real(pieces) and next.size() == @size() + 1 }
     invariant every piece in pieces {
       if piece.size < size and unread.starts_with(piece.bytes) { @is_continued_by(found, piece) }
     }
@@ -146,7 +140,6 @@ fn Readings.continuations(self, pieces: [Text]) -> List<Readings> {
     if starting_with(pieces, unread[..size]).first() is some(piece) and piece.size == size {
       next = Readings { ..self, gap: @gap - size, behind: @behind + 1 }
       proof short_piece_is_real(self, next, piece, pieces)
-      prove @leads_to(next, piece)
       found.push(next)
     }
   }
@@ -154,7 +147,6 @@ fn Readings.continuations(self, pieces: [Text]) -> List<Readings> {
   // A piece that fills the gap puts the other reading behind.
   filling = starting_with(pieces, unread)
   for at, piece in filling {
-    invariant every next in found { next.is_real(pieces) and next.size() == @size() + 1 }
     invariant every short in pieces {
       if short.size < @gap and unread.starts_with(short.bytes) { @is_continued_by(found, short) }
     }
@@ -187,15 +179,7 @@ fn starting_with(pieces: [Text], prefix: [u8]) -> [Text] {
     if piece.bytes == prefix { result.first() == piece }
   }
 
-  prove every piece in pieces {
-    if piece.bytes.starts_with(prefix) { not piece.bytes.less(prefix) }
-  } by {
-    less_past(piece.bytes, prefix, prefix.size)
-  }
-
-  prove pieces.is_partitioned(piece => piece.bytes < prefix)
   rest = pieces[pieces.partition_point(piece => piece.bytes < prefix)..]
-  prove every piece in rest { not piece.bytes.less(prefix) }
   prove every i in 0..rest.size {
     every j in 0..i {
       if rest[i].bytes.starts_with(prefix) { rest[j].bytes.starts_with(prefix) }

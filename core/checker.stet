@@ -73,10 +73,7 @@ fn fits_class(class: Class, members: Set<Text>, symbols: [Text]) -> Bool {
     }
 
     count += 1
-    if class.max_run is some(limit) and at + 1 - run_start > limit {
-      prove is_run(class, symbols, at - limit, at + 1)
-      return false
-    }
+    if class.max_run is some(limit) and at + 1 - run_start > limit { return false }
   }
 
   count >= class.min_count
@@ -91,10 +88,7 @@ fn has_repeat_over(limit: Size, symbols: [Text]) -> Bool {
     invariant 0 <= run_start <= at and is_repeat(symbols, run_start, at)
 
     if at > 0 and symbol != symbols[at - 1] { run_start = at }
-    if at + 1 - run_start > limit {
-      prove is_repeat(symbols, at - limit, at + 1)
-      return true
-    }
+    if at + 1 - run_start > limit { return true }
   }
 
   false
@@ -119,7 +113,6 @@ fn Checker.has_fragment_of_size(self, text: [u8], size: Size) -> Bool {
       }
     }
 
-    prove appears_at(text, text[at..at + size], at)
     if @fragments.has(text[at..at + size]) { return true }
   }
 

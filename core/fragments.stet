@@ -35,7 +35,6 @@ pub fn Matcher.new(fragments: [Text]) -> Matcher {
   // In this order, a fragment comes after those that it starts with, which make it redundant.
   sorted = fragments.sorted()
   for at, fragment in sorted {
-    invariant matcher.fragments == fragments and matcher.is_unlinked_tree()
     invariant every done in sorted[..at] { matcher.has_path(done.bytes) }
 
     prove every other in fragments {
@@ -44,13 +43,11 @@ pub fn Matcher.new(fragments: [Text]) -> Matcher {
       }
     } by {
       less_past(other.bytes, fragment.bytes, other.size)
-      prove sorted.has(other)
     }
 
     matcher.insert(fragment.bytes)
   }
 
-  prove every fragment in fragments { sorted.has(fragment) }
   matcher.link()
   matcher
 }
@@ -69,7 +66,6 @@ pub fn Matcher.after(self, context: Context, text: Str) -> Context {
     }
 
     proof extend_in_pieces(@fragments, @meaning(context), text.bytes[..at], [byte])
-    prove text.bytes[..at + 1] == text.bytes[..at] + [byte]
     reached = @after_byte(reached, byte)
   }
 
@@ -171,7 +167,6 @@ fn Matcher.link(edit self) {
 
   claim @fragments == old @fragments and @is_ready()
 
-  proof tree_is_complete(self)
   var queue = Deque<Context>()
   queue.push_back(clear)
   while queue.pop_front() is some(parent) {
@@ -180,12 +175,10 @@ fn Matcher.link(edit self) {
     invariant @is_linked_up_to(@linked.size - queue.size)
 
     spec position = @linked.size - queue.size - 1
-    count = @prefixes[parent].children.size
-    for at in 0..count {
+    for at in 0..@prefixes[parent].children.size {
       invariant @fragments == old @fragments and @is_tree() and @is_complete() and @has_fallbacks()
       invariant 0 <= position < @linked.size and @linked[position] == parent
       invariant queue.items() == @linked[position + 1..] and @is_linked_up_to(position)
-      invariant @children_of(parent).size == count
       invariant every child in @children_of(parent)[..at] { @knows(child) }
 
       if @link_child(parent, at) is some(child) { queue.push_back(child) }
@@ -219,7 +212,6 @@ fn Matcher.link_child(edit self, parent: Context, at: Size) -> Context? {
   prove @knows(fallback) and @meaning(fallback) == summary(@fragments, text[1..]) by {
     if parent != clear {
       skip_to_open_ending(@fragments, @text_of(parent)[1..], [byte])
-      prove text[1..] == @text_of(parent)[1..] + [byte]
     }
   }
 

@@ -40,39 +40,14 @@ pub fn graph(rules: Rules, alphabet: Alphabet) -> List<Node> {
 
   var at = 0
   while at < search.nodes.size and search.nodes[at].depth < rules.length {
-    invariant search.is_in_order(rules, alphabet) and 0 <= at <= search.nodes.size
     invariant at == search.nodes.size or search.is_no_deeper_than(search.nodes[at].depth + 1)
     invariant every node in 0..at { search.is_expanded(node, rules, alphabet) }
 
-    spec before = search
     edges = search.edges_from(at, rules, alphabet)
-    spec grown = search
     search.nodes[at].edges = edges
-    prove every node in 0..at { search.is_expanded(node, rules, alphabet) } by {
-      edges_still_fit(
-        before,
-        search,
-        node,
-        before.nodes[node].edges,
-        alphabet.symbols.size,
-        rules,
-        alphabet,
-      )
-    }
-
-    proof edges_still_fit(
-      grown,
-      search,
-      at,
-      search.nodes[at].edges,
-      alphabet.symbols.size,
-      rules,
-      alphabet,
-    )
     at += 1
   }
 
-  prove search.is_finished(rules, alphabet)
   search.nodes
 }
 
@@ -158,17 +133,6 @@ fn State.after(self, group: Group, times: Size, context: Context, rules: Rules) 
   }
 
   for at, class in rules.classes {
-    invariant next.is_shaped(rules)
-      and next.context == context
-      and @has_repeat_after(next, group, times, rules)
-    invariant every done in 0..at {
-      @has_class_after(next, group, done, rules) and not @ends_run(group, done, rules)
-    }
-
-    invariant every later in at..rules.classes.size {
-      next.missing[later] == @missing[later] and next.runs[later] == @runs[later]
-    }
-
     if not group.is_in[at] {
       next.runs[at] = 0
       continue
@@ -194,13 +158,9 @@ fn most_per_symbol(rules: Rules, alphabet: Alphabet) -> Size {
   claim every group in alphabet.groups { helped_by(group, rules.classes) <= result }
 
   var most = 0
-  for position, group in alphabet.groups {
-    invariant every done in alphabet.groups[..position] { helped_by(done, rules.classes) <= most }
-
+  for group in alphabet.groups {
     var helped = 0
     for at, class in rules.classes {
-      invariant helped == helped_by(group, rules.classes[..at])
-
       if group.is_in[at] and class.min_count > 0 { helped += 1 }
     }
 

@@ -282,7 +282,6 @@ pub proof fn starts_clear(alphabet: Alphabet, rules: Rules) {
   claim alphabet.ending_of(rules, []) == some([])
 
   fragments.starts_clear(alphabet.filter.matcher)
-  prove rules.form_of([]).size == 0
 }
 
 // The groups have been split for every ending that a good start can have.
@@ -291,12 +290,10 @@ proof fn ending_is_met(alphabet: Alphabet, rules: Rules, symbols: [Text]) {
 
   claim alphabet.filter.has_met(alphabet.ending_of(rules, symbols))
 
-  starts_clear(alphabet, rules)
   if symbols.last() is some(last) {
     earlier = symbols[..symbols.size - 1]
     ending_is_met(alphabet, rules, earlier)
     ending_grows(alphabet, rules, earlier, last)
-    prove symbols == earlier + [last]
     prove alphabet.symbols.get(alphabet.position_of(last)) == last
     label_has_a_group(alphabet, rules, alphabet.position_of(last))
   }
@@ -317,13 +314,9 @@ proof fn ending_grows(alphabet: Alphabet, rules: Rules, earlier: [Text], symbol:
 
   start = padded(earlier, rules.separator)
   text = (earlier + [symbol]).join(rules.separator)
-  prove text == start + symbol.bytes
-  validity.joined_is_utf8(earlier, rules.separator)
-  validity.form_in_pieces(rules, earlier.join(rules.separator), rules.separator.bytes)
   validity.form_in_pieces(rules, start, symbol.bytes)
   validity.form_in_pieces(rules, text, rules.separator.bytes)
   forbidden = alphabet.filter.matcher.fragments
   fragments.summary_is_enough(forbidden, rules.form_of(start), form)
   fragments.summary_is_enough(forbidden, rules.form_of(text), rules.form_of(rules.separator.bytes))
-  prove fragments.has_fragment(forbidden, rules.form_of(text)) == not is_clean(rules, text)
 }

@@ -58,7 +58,6 @@ proof fn short_piece_is_real(readings: Readings, next: Readings, piece: Text, pi
 
   claim next.is_real(pieces)
 
-  prove readings.gap_bytes() == piece.bytes + next.gap_bytes()
   prove every pair: Pair {
     if readings.are_those_of(pair, pieces) { next.is_real(pieces) }
   } by {
@@ -74,7 +73,6 @@ proof fn long_piece_is_real(readings: Readings, next: Readings, piece: Text, pie
 
   claim next.is_real(pieces)
 
-  prove piece.bytes == readings.gap_bytes() + next.gap_bytes()
   prove every pair: Pair {
     if readings.are_those_of(pair, pieces) { next.is_real(pieces) }
   } by {
@@ -177,10 +175,7 @@ proof fn pair_does_not_clash(
   claim not Pair { first, second }.clashes(pieces, "", length)
 
   if Pair { first, second }.clashes(pieces, "", length) {
-    first_piece_comes_first(first)
-    first_piece_comes_first(second)
     if first[0].size == second[0].size {
-      same_start(first[0].bytes, first[1..].join(""), second[0].bytes, second[1..].join(""))
       pair_does_not_clash(all, pieces, length, first[1..], second[1..])
     } else {
       (ahead, behind) = if first[0].size > second[0].size {
@@ -233,13 +228,6 @@ proof fn readings_never_end(
     gap = readings.gap_bytes()
     if second.first() is some(piece) {
       first_piece_comes_first(second)
-      if piece.size < gap.size {
-        same_start(piece.bytes, second[1..].join(""), gap, first.join(""))
-      } else {
-        same_start(gap, first.join(""), piece.bytes, second[1..].join(""))
-      }
-
-      prove readings.is_continued_by(all, piece)
       if all.first_where(next => readings.leads_to(next, piece)) is some(next) {
         if piece.size < gap.size {
           readings_never_end(all, pieces, length, next, first, second[1..])
@@ -247,8 +235,6 @@ proof fn readings_never_end(
           readings_never_end(all, pieces, length, next, second[1..], first)
         }
       }
-    } else if first.size > 0 {
-      first_piece_comes_first(first)
     }
   }
 }
@@ -258,19 +244,13 @@ proof fn first_piece_comes_first(pieces: [Text]) {
 
   claim pieces.join("") == pieces[0].bytes + pieces[1..].join("")
 
-  if pieces.size > 1 {
-    first_piece_comes_first(pieces[..pieces.size - 1])
-    prove pieces[..pieces.size - 1][1..] == pieces[1..][..pieces.size - 2]
-  }
+  if pieces.size > 1 { first_piece_comes_first(pieces[..pieces.size - 1]) }
 }
 
 proof fn same_start(short: [u8], after_short: [u8], long: [u8], after_long: [u8]) {
   require short + after_short == long + after_long, short.size <= long.size
 
   claim long.starts_with(short) and after_short == long[short.size..] + after_long
-
-  prove (short + after_short)[..short.size] == short
-  prove (short + after_short)[short.size..] == after_short
 }
 
 // From pieces back to symbols.
@@ -314,10 +294,9 @@ proof fn pairs_agree(pieces: Pair, symbols: Pair, separator: Str) {
     == (symbols.first.join(separator) == symbols.second.join(separator))
 
   pieces_spell_symbols(pieces.first, symbols.first, separator)
+
+  // The same goes for the other sequence.
   pieces_spell_symbols(pieces.second, symbols.second, separator)
-  prove every at in 0..pieces.first.size {
-    (pieces.first[at] == pieces.second[at]) == (symbols.first[at] == symbols.second[at])
-  }
 }
 
 spec fn symbols_for(spelled: [Text], symbols: [Text], separator: Str) -> List<Text> {

@@ -26,6 +26,7 @@ pub proof fn summary_is_enough(fragments: [Text], text: [u8], more: [u8]) {
   claim extended(fragments, summary(fragments, text), more) == summary(fragments, text + more)
 
   if has_fragment(fragments, text) {
+    // Nothing that's added can take a fragment away.
     fragment_stays(fragments, text, more)
   } else {
     skip_to_open_ending(fragments, text, more)
@@ -35,10 +36,7 @@ pub proof fn summary_is_enough(fragments: [Text], text: [u8], more: [u8]) {
 proof fn extend_in_pieces(fragments: [Text], before: List<u8>?, a: [u8], b: [u8]) {
   claim extended(fragments, extended(fragments, before, a), b) == extended(fragments, before, a + b)
 
-  if before is some(ending) {
-    summary_is_enough(fragments, ending + a, b)
-    prove ending + a + b == ending + (a + b)
-  }
+  if before is some(ending) { summary_is_enough(fragments, ending + a, b) }
 }
 
 proof fn skip_to_open_ending(fragments: [Text], text: [u8], more: [u8]) {
@@ -47,55 +45,22 @@ proof fn skip_to_open_ending(fragments: [Text], text: [u8], more: [u8]) {
   claim summary(fragments, open_ending(fragments, text) + more) == summary(fragments, text + more)
 
   if text.size > 0 and not opens(fragments, text) {
-    first_byte_or_later(fragments, text)
     first_byte_or_later(fragments, text + more)
     skip_to_open_ending(fragments, text[1..], more)
-    prove (text + more)[1..] == text[1..] + more
-    prove not opens(fragments, text + more)
-    prove not begins(fragments, text + more)
   }
 }
 
 proof fn first_byte_or_later(fragments: [Text], text: [u8]) {
   claim has_fragment(fragments, text)
     == (begins(fragments, text) or (text.size > 0 and has_fragment(fragments, text[1..])))
-
-  prove every fragment in fragments {
-    text.contains(fragment.bytes)
-      == (text.starts_with(fragment.bytes)
-        or (text.size > 0 and text[1..].contains(fragment.bytes)))
-  } by {
-    found_first_or_later(text, fragment.bytes)
-  }
 }
 
-proof fn found_first_or_later(text: [u8], part: [u8]) {
-  claim text.contains(part)
-    == (text.starts_with(part) or (text.size > 0 and text[1..].contains(part)))
-
-  appears_at_starts_with(text, part, 0)
-  if text.size > 0 {
-    prove every at in 1..text.size + 1 {
-      if appears_at(text, part, at) { appears_at(text[1..], part, at - 1) }
-    }
-
-    prove every at in 0..text.size {
-      if appears_at(text[1..], part, at) { appears_at(text, part, at + 1) }
-    }
-  }
-}
-
-pub proof fn fragment_stays(fragments: [Text], text: [u8], more: [u8]) {
+proof fn fragment_stays(fragments: [Text], text: [u8], more: [u8]) {
   require has_fragment(fragments, text)
 
   claim has_fragment(fragments, text + more)
 
-  first_byte_or_later(fragments, text)
-  first_byte_or_later(fragments, text + more)
-  if not begins(fragments, text) {
-    fragment_stays(fragments, text[1..], more)
-    prove (text + more)[1..] == text[1..] + more
-  }
+  if not begins(fragments, text) { fragment_stays(fragments, text[1..], more) }
 }
 
 // The tree of prefixes.
@@ -186,17 +151,6 @@ proof fn new_prefix_is_needed(matcher: Matcher, parent: Context, fragment: [u8])
 
   claim matcher.bytes_of(parent).has(fragment[matcher.text_of(parent).size])
     or not begins(matcher.fragments, fragment[..matcher.text_of(parent).size + 1])
-
-  text = matcher.text_of(parent)
-  prove every other in matcher.fragments {
-    if fragment[..text.size + 1].starts_with(other.bytes) {
-      matcher.bytes_of(parent).has(fragment[text.size])
-    }
-  } by {
-    prove not text.starts_with(other.bytes)
-    prove other.bytes == text + [fragment[text.size]]
-    prove fragment.starts_with(other.bytes) and other.bytes.starts_with(text)
-  }
 }
 
 // No prefix goes past a whole fragment.
@@ -208,31 +162,6 @@ proof fn path_ends(matcher: Matcher, parent: Context, fragment: [u8]) {
   require begins(matcher.fragments, fragment[..matcher.text_of(parent).size + 1])
 
   claim matcher.has_path(fragment)
-
-  text = matcher.text_of(parent)
-  prove every prefix, start in matcher.texts {
-    if prefix != spoiled and start.size < fragment.size and fragment.starts_with(start) {
-      matcher.bytes_of(prefix).has(fragment[start.size])
-    }
-  } by {
-    if start.size < text.size {
-      prove matcher.has_path(text) and text.starts_with(start)
-    } else if start.size == text.size {
-      prove start == text
-    } else {
-      prove start.starts_with(fragment[..text.size + 1])
-      prove begins(matcher.fragments, start)
-    }
-  }
-}
-
-proof fn tree_is_complete(matcher: Matcher) {
-  require matcher.is_unlinked_tree(),
-    every fragment in matcher.fragments { matcher.has_path(fragment.bytes) }
-
-  claim matcher.is_complete() and matcher.has_fallbacks()
-
-  first_byte_or_later(matcher.fragments, [])
 }
 
 // The links.
@@ -296,17 +225,8 @@ proof fn follow_byte(matcher: Matcher, prefix: Context, byte: u8) {
 
   text = matcher.text_of(prefix)
   if not matcher.bytes_of(prefix).has(byte) {
-    first_byte_or_later(matcher.fragments, text)
     first_byte_or_later(matcher.fragments, text + [byte])
-    prove not opens(matcher.fragments, text + [byte])
-    prove not begins(matcher.fragments, text + [byte])
-    prove reached == summary(matcher.fragments, (text + [byte])[1..])
-    if prefix != clear {
-      prove (text + [byte])[1..] == text[1..] + [byte]
-      skip_to_open_ending(matcher.fragments, text[1..], [byte])
-    } else {
-      prove (text + [byte])[1..] == text
-    }
+    if prefix != clear { skip_to_open_ending(matcher.fragments, text[1..], [byte]) }
   }
 }
 

@@ -25,7 +25,6 @@ pub proof fn every_valid_string_has_a_number(generator: Generator, symbols: [Tex
   walk = states.path_for(generator.walks, generator.alphabet, symbols)
   number = generator.walks.number_of(walk)
   number_picks_one_walk(generator.walks, number, walk)
-  prove generator.symbols_at(number) == symbols
 }
 
 // None is counted twice, even as two sequences of symbols that have the same text.
@@ -36,9 +35,12 @@ pub proof fn no_string_has_two_numbers(generator: Generator, a: Int, b: Int) {
 
   walks = generator.walks
   core_walks.every_number_has_a_walk(walks, a)
-  core_walks.every_number_has_a_walk(walks, b)
   states.walk_spells_a_valid_string(walks, generator.rules(), generator.alphabet, walks.numbered(a))
+
+  // Symbols lead back to their walk, and so to its number. So those of `b` differ.
+  core_walks.every_number_has_a_walk(walks, b)
   states.walk_spells_a_valid_string(walks, generator.rules(), generator.alphabet, walks.numbered(b))
+
   every_number_has_a_valid_string(generator, a)
   every_number_has_a_valid_string(generator, b)
   pair = ambiguity.Pair { first: generator.symbols_at(a), second: generator.symbols_at(b) }

@@ -63,10 +63,7 @@ proof fn count_in_round(modulus: Int, round: Int, remainder: Int, done: Int) {
   claim range_list(0, round * modulus + done).count(n => n % modulus == remainder)
     == range_list(0, round * modulus).count(n => n % modulus == remainder) + Int(done > remainder)
 
-  if done > 0 {
-    count_in_round(modulus, round, remainder, done - 1)
-    prove (round * modulus + done - 1) % modulus == done - 1
-  }
+  if done > 0 { count_in_round(modulus, round, remainder, done - 1) }
 }
 
 // Fair picks make every list of picks equally likely. The next two lemmas show that each batch, in
@@ -93,11 +90,11 @@ pub proof fn other_picks_deal_another_batch(size: Int, a: [Int], b: [Int]) {
     last = a.size - 1
     if a[..last] == b[..last] {
       card_has_one_position(size, a[..last], a[last])
+
+      // The two last picks differ, so their cards do too.
       card_has_one_position(size, a[..last], b[last])
-      prove dealt(size, a)[last] != dealt(size, b)[last]
     } else {
       other_picks_deal_another_batch(size, a[..last], b[..last])
-      prove dealt(size, a)[..last] != dealt(size, b)[..last]
     }
   }
 }

@@ -71,7 +71,6 @@ pub proof fn valid_string_has_a_walk(
     }
   } by {
     start_has_a_path(search, walks, rules, alphabet, symbols, symbols.size)
-    prove symbols[..symbols.size] == symbols
     path_is_described(search, walks, rules, alphabet, walk)
   }
 }
@@ -154,14 +153,11 @@ proof fn start_has_a_path(
     start_has_a_path(search, walks, rules, alphabet, symbols, size - 1)
     path_is_described(search, walks, rules, alphabet, before)
     validity.start_is_good(rules, symbols, size)
-    prove symbols[..size] == earlier + [symbols[size - 1]]
-      and symbols[..size][..size - 1] == earlier
     alphabets.symbol_has_a_label(alphabet, rules, earlier, symbols[size - 1])
 
     node = end_of(walks.nodes, before)
     label = alphabet.label_for(earlier, symbols[size - 1])
     left = rules.length - search.nodes[node].depth - 1
-    prove search.is_expanded(node, rules, alphabet)
     valid_label_is_no_dead_end(
       search.states[node],
       symbols,
@@ -172,12 +168,6 @@ proof fn start_has_a_path(
       rules,
       alphabet,
     )
-    edges = search.nodes[node].edges
-    step = step_for(edges, label)
-    prove edges.get(step.edge) is some(edge)
-      and step.choice < edge.width
-      and edge.first_label + step.choice == label
-    prove path == before + [step]
   }
 }
 
@@ -203,17 +193,12 @@ proof fn valid_label_is_no_dead_end(
 
   earlier = symbols[..size - 1]
   validity.start_is_good(rules, symbols, size)
-  validity.start_is_good(rules, symbols, size - 1)
-  prove symbols[..size] == earlier + [symbols[size - 1]]
   follow_label(state, state, earlier, label, rules, alphabet)
   shortfalls_fit(symbols, size, most, rules, alphabet)
-  prove (symbols.size - size) * most <= left * most
   prove every next: State {
     if state.leads_to(next, label, rules, alphabet) { not is_hopeless(next.missing, left, most) }
   } by {
     follow_label(state, next, earlier, label, rules, alphabet)
-    prove next.missing == rules.classes.map(class => shortfall(class, symbols[..size]))
-    prove next.missing.sum() == rules.classes.sum(class => shortfall(class, symbols[..size]))
   }
 }
 
@@ -273,8 +258,6 @@ proof fn shortfalls_fit(symbols: [Text], size: Int, most: Size, rules: Rules, al
     (earlier, symbol) = (symbols[..size], symbols[size])
     shortfalls_fit(symbols, size + 1, most, rules, alphabet)
     validity.start_is_good(rules, symbols, size + 1)
-    validity.start_is_good(rules, symbols, size)
-    prove symbols[..size + 1] == earlier + [symbol]
     alphabets.symbol_has_a_label(alphabet, rules, earlier, symbol)
     label = alphabet.label_for(earlier, symbol)
     alphabets.label_has_a_group(alphabet, rules, label)
@@ -282,8 +265,6 @@ proof fn shortfalls_fit(symbols: [Text], size: Int, most: Size, rules: Rules, al
       alphabets.group_speaks_for(alphabet, rules, earlier, group, label)
       one_symbol_helps(rules.classes, group, earlier, symbol)
     }
-  } else {
-    prove symbols[..size] == symbols
   }
 }
 

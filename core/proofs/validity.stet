@@ -59,8 +59,6 @@ pub proof fn readings_agree(rules: Rules, symbols: [Text]) {
 
   claim meets_rules(rules, symbols) == is_valid(rules, symbols)
 
-  prove every fragment in rules.forbidden { rules.search_form(fragment).size > 0 }
-
   good_start_keeps_limits(rules, symbols)
 }
 
@@ -69,10 +67,7 @@ pub proof fn start_is_good(rules: Rules, symbols: [Text], size: Int) {
 
   claim is_good_start(rules, symbols[..size])
 
-  if size < symbols.size {
-    start_is_good(rules, symbols[..symbols.size - 1], size)
-    prove symbols[..symbols.size - 1][..size] == symbols[..size]
-  }
+  if size < symbols.size { start_is_good(rules, symbols[..symbols.size - 1], size) }
 }
 
 spec fn has_no_run_over(class: Class, symbols: [Text]) -> Bool {
@@ -106,15 +101,9 @@ proof fn good_start_keeps_limits(rules: Rules, symbols: [Text]) {
 
     repeats_grow_at_end(rules.max_repeat, symbols)
     if earlier.size > 0 {
-      joined_is_utf8(earlier, rules.separator)
-      utf8_join(rules.separator.bytes, last.bytes)
       start_is_clean(rules, earlier.join(rules.separator), rules.separator.bytes + last.bytes)
-      prove symbols.join(rules.separator)
-        == earlier.join(rules.separator) + (rules.separator.bytes + last.bytes)
     }
   }
-
-  prove rules.form_of([]).size == 0
 }
 
 proof fn runs_grow_at_end(class: Class, symbols: [Text]) {
@@ -124,13 +113,7 @@ proof fn runs_grow_at_end(class: Class, symbols: [Text]) {
     == (has_no_run_over(class, symbols[..symbols.size - 1])
       and is_within(run_size(class, symbols), class.max_run))
 
-  if class.max_run is some(limit) {
-    run_size_is_longest(class, symbols, limit + 1)
-    prove every start in 0..symbols.size - 1 - limit {
-      is_run(class, symbols, start, start + limit + 1)
-        == is_run(class, symbols[..symbols.size - 1], start, start + limit + 1)
-    }
-  }
+  if class.max_run is some(limit) { run_size_is_longest(class, symbols, limit + 1) }
 }
 
 proof fn run_size_is_longest(class: Class, symbols: [Text], size: Int) {
@@ -151,13 +134,7 @@ proof fn repeats_grow_at_end(most: Size?, symbols: [Text]) {
     == (has_no_repeat_over(most, symbols[..symbols.size - 1])
       and is_within(repeat_size(symbols), most))
 
-  if most is some(limit) {
-    repeat_size_is_longest(symbols, limit + 1)
-    prove every start in 0..symbols.size - 1 - limit {
-      is_repeat(symbols, start, start + limit + 1)
-        == is_repeat(symbols[..symbols.size - 1], start, start + limit + 1)
-    }
-  }
+  if most is some(limit) { repeat_size_is_longest(symbols, limit + 1) }
 }
 
 proof fn repeat_size_is_longest(symbols: [Text], size: Int) {
@@ -176,7 +153,6 @@ pub proof fn form_in_pieces(rules: Rules, a: [u8], b: [u8]) {
 
   claim is_utf8(a + b) and rules.form_of(a + b) == rules.form_of(a) + rules.form_of(b)
 
-  utf8_join(a, b)
   folding_in_pieces(a, b)
 }
 
@@ -188,29 +164,10 @@ proof fn folding_in_pieces(a: [u8], b: [u8]) {
   utf8_chars_join(a, b)
 }
 
-pub proof fn joined_is_utf8(symbols: [Text], separator: Str) {
-  claim is_utf8(symbols.join(separator))
-}
-
 proof fn start_is_clean(rules: Rules, start: [u8], more: [u8]) {
   require is_utf8(start), is_utf8(more)
 
   claim if is_clean(rules, start + more) { is_clean(rules, start) }
 
   form_in_pieces(rules, start, more)
-  prove every fragment in rules.forbidden {
-    if rules.form_of(start).contains(rules.form_of(fragment.bytes)) {
-      rules.form_of(start + more).contains(rules.form_of(fragment.bytes))
-    }
-  } by {
-    part_stays(rules.form_of(start), rules.form_of(more), rules.form_of(fragment.bytes))
-  }
-}
-
-proof fn part_stays(text: [u8], more: [u8], part: [u8]) {
-  claim if text.contains(part) { (text + more).contains(part) }
-
-  prove every at in 0..text.size + 1 {
-    if appears_at(text, part, at) { appears_at(text + more, part, at) }
-  }
 }

@@ -69,7 +69,6 @@ proof fn number_is_in_range(walks: Walks, number: Int, size: Int) {
     before = walks.start_of(number, size - 1)
     edges = edges_of(walks.nodes, end_of(walks.nodes, before))
     step_has_number(walks.nodes, edges, walks.length - size, number - walks.number_of(before))
-    prove path[..size - 1] == before
   }
 }
 
@@ -87,10 +86,7 @@ proof fn step_has_number(nodes: [Node], edges: [Edge], left: Int, number: Int) {
       < ways(nodes, edge.target, left)
 
   earlier = edges[..edges.size - 1]
-  if number < ways_through(nodes, earlier, left) {
-    step_has_number(nodes, earlier, left, number)
-    prove earlier[..step.edge] == edges[..step.edge]
-  }
+  if number < ways_through(nodes, earlier, left) { step_has_number(nodes, earlier, left, number) }
 }
 
 // The end of the range of numbers of the walks that start with `path`.
