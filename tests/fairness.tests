@@ -55,3 +55,37 @@ test "draws and batches are spread evenly over a large total" {
   expect_even_digits(drawn, symbols, length)
   expect_even_digits(generator.draw_batch(1000, size => rng.bytes(size)), symbols, length)
 }
+
+// Deals numbers below `total` by a plain shuffle, with a pick for each answer that's in range.
+fn dealt_from(answers: [List<u8>], total: Nat) -> List<Nat> {
+  var left = total, moved = Map<Nat, Nat>(), dealt = List<Nat>()
+  for answer in answers {
+    last = left.checked_sub(Nat.from_u64(1)) else panic("there are too many answers")
+    expect answer.size == last.bytes().size
+    pick = Nat.from_bytes(answer).low_bits(last.bit_length())
+    if pick.compare(last) > 0 { continue }
+
+    dealt.push(moved.get(pick) else pick)
+    moved[pick] = moved.get(last) else last
+    left = last
+  }
+
+  dealt
+}
+
+test "a batch uses every answer of the source that's in range, just as it was given" (seed: Int) {
+  var rng = random.new(seed)
+
+  // With 270 strings, the picks go from two bytes to one.
+  for (symbols, length) in [(270, 1), (257, 3), (94, 64)] {
+    generator = numerals(symbols, length)
+    var answers = List<List<u8>>()
+    batch = generator.draw_batch(30, size => {
+      answers.push(rng.bytes(size))
+      answers[answers.size - 1]
+    })
+
+    numbers = dealt_from(answers, generator.total())
+    expect numbers.filter_map(number => generator.string_at(number)) == batch
+  }
+}
