@@ -69,24 +69,42 @@ on each, and 500 fragments takes about 4 seconds to count. Dozens of classes wit
 in memory. The package sets no limit, so bound any rules that come from strangers.
 
 ## How far you can rely on it
-The rules are turned into a graph, in which each walk spells one string.
+The rules are turned into a graph, in which each walk spells one string, and a draw picks a walk by
+its number. [core/validity.stet](core/validity.stet) says what "meets the rules" means below.
 
-**Proved,** for calls that return:
-- The total is exactly the number of walks, and each number below it picks a different one. No walk
-  is left out.
-- A batch has the size that you asked for. The sampler that picks its numbers never repeats one,
-  whatever the bytes, and every number that's used is below the total.
-- A batch is refused as too large exactly when it's larger than the total, and then no number is
-  drawn. Rules with a total of 0 never give a generator, so there's nothing to draw from.
+**Proved,** for rules of any size:
+- **The total is exact.** Each number below it stands for a string that meets every rule. Each such
+  string has a number, and no text has two ([core/proofs/numbering.stet](core/proofs/numbering.stet)).
+  `string_at`, `draw` and `draw_batch` return the strings of the numbers that they're given or pick.
+- **A draw is fair.** It returns the string for the first answer of your source that's in range.
+  Every number below the total has equally many such answers, and at least one. More than half of all
+  answers are in range ([proved.stet](proved.stet), [core/proofs/sampling.stet](core/proofs/sampling.stet)).
+- **A batch is one shuffle.** It has the size that you asked for, and its numbers differ. Each pick
+  is the source's latest answer, taken among all the numbers that are left, and every batch in every
+  order comes from exactly one list of picks.
+- **Refusals are right.** Rules that allow nothing never give a generator, and rules are refused as
+  allowing nothing only if no string meets them. An `ambiguous` text really has two readings. A batch
+  is refused as too large exactly when it's larger than the total, and then your source isn't called.
+- **Your source is only blamed** for an answer of the wrong size, or for 128 in a row that are out of
+  range.
+- The risk of a collision is 0 for fewer than two strings, and 1 for more than the total.
 
-**Checked on every call,** where a bug would cause a panic:
-- Each string meets every rule. That check is proved to pass no string that breaks one, taking
-  the case folding of `ignore_case` as given.
+**Where the proofs stop:**
+- They don't show that a call returns. It could still panic, run out of memory or take too long.
+- They count answers and picks. That equal counts make equal chances, if the bytes are fair and
+  independent, is the usual argument and isn't checked by the prover.
+- Those about draws are for a source that doesn't fail.
+- They take Stet's `big` numbers and Unicode case folding as given.
+
+**Also checked on every call,** where a bug would cause a panic:
+- Each string meets every rule. That check is proved to pass exactly the strings that do.
 - A batch has no duplicates.
 
 **Only tested:**
-- That the walks spell every valid string, each of them once, and that ambiguous symbols are refused.
-  Small rules are compared with a model that tries every sequence, and large ones with known totals.
-- That fair bytes give fair numbers and fair batches. Small cases are run on every possible byte.
-- That `ignore_case` folds case correctly.
-- The risk of a collision, against a calculation to 400 digits.
+- That calls return. Small rules are compared with a model that tries every sequence, longer ones are
+  drawn from, and a script runs rules of real size against known totals.
+- That a batch hands your source to the sampler unchanged, and so passes over no answer that's in
+  range. It's compared with a plain shuffle of the same bytes.
+- That a source's own failure reaches you.
+- That `ignore_case` and `characters` treat Unicode as you'd expect, on a few examples.
+- Every other risk of a collision, against the plain product and a calculation to 400 digits.
