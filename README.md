@@ -108,3 +108,6 @@ its number. [core/validity.stet](core/validity.stet) says what "meets the rules"
 - That a source's own failure reaches you.
 - That `ignore_case` and `characters` treat Unicode as you'd expect, on a few examples.
 - Every other risk of a collision, against the plain product and a calculation to 400 digits.
+
+A program that imports the package proves some of these claims again, which takes about a minute the
+first time. After you change a proof, run [slow/importer.sh](slow/importer.sh) to see that it still can.

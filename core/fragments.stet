@@ -158,6 +158,9 @@ fn Matcher.add_child(edit self, parent: Context, byte: u8, ends_fragment: Bool) 
 
   @prefixes[parent].bytes.push(byte)
   @prefixes[parent].children.push(child)
+
+  // These steps keep the search short enough for an importer, who doesn't get proofs/found.
+  proof child_keeps_tree(old self, self, parent, byte, child)
   child
 }
 

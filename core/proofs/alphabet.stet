@@ -87,12 +87,43 @@ proof fn distinct_has_one_copy(symbols: [Symbol], text: Text) {
 }
 
 proof fn one_copy_is_distinct(rules: Rules, symbols: [Text]) {
-  require every text: Text { symbols.count_of(text) == Int(rules.lists(text)) }
+  require every symbol in symbols { symbols.count_of(symbol) == Int(rules.lists(symbol)) }
+  require every class in rules.classes {
+    every symbol in class.symbols { symbols.count_of(symbol) == 1 }
+  }
 
   claim symbols.all_distinct(symbol => symbol)
   claim every symbol in symbols { rules.lists(symbol) }
   claim every class in rules.classes {
     every symbol in class.symbols { symbols.has(symbol) }
+  }
+
+  // A symbol that's there has a copy.
+  prove every symbol in symbols { symbols.count_of(symbol) == 1 } by {
+    count_of_positive(symbols, symbol)
+  }
+
+  // One that was there twice would have two.
+  prove every i in 0..symbols.size {
+    every j in 0..i { symbols[i] != symbols[j] }
+  } by {
+    if symbols[i] == symbols[j] { repeat_has_two_copies(symbols, j, i) }
+  }
+}
+
+proof fn repeat_has_two_copies(symbols: [Text], first: Int, second: Int) {
+  require 0 <= first < second < symbols.size, symbols[first] == symbols[second]
+
+  claim symbols.count_of(symbols[first]) >= 2
+
+  // Each side of `second` has one.
+  prove symbols.count_of(symbols[first]) >= 2 by {
+    (before, after) = (symbols[..second], symbols[second..])
+    prove before[first] == symbols[first] and after[0] == symbols[first]
+    count_of_positive(before, symbols[first])
+    count_of_positive(after, symbols[first])
+    count_of_concat(before, after, symbols[first])
+    prove before + after == symbols
   }
 }
 

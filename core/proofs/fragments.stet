@@ -139,6 +139,84 @@ spec fn Matcher.is_complete(self) -> Bool {
   }
 }
 
+proof fn child_keeps_tree(
+  before: Matcher,
+  after: Matcher,
+  parent: Context,
+  byte: u8,
+  child: Context,
+) {
+  spec text = before.text_of(parent) + [byte]
+
+  require before.is_unlinked_tree(), before.is_prefix(parent), not before.bytes_of(parent).has(byte)
+  require opens(before.fragments, text), after.has_added(before, parent, byte, child)
+
+  claim after.is_unlinked_tree()
+  claim every other in before.fragments {
+    if before.has_path(other.bytes) { after.has_path(other.bytes) }
+  }
+
+  // The new text wasn't there, or its parent would have had the byte.
+  prove every known in before.texts { known != text } by { prove before.has_path(known) }
+
+  // The paths that there were are still whole.
+  prove every known in before.texts { after.has_path(known) } by {
+    path_stays(before, after, parent, byte, child, known)
+  }
+
+  prove every other in before.fragments {
+    if before.has_path(other.bytes) { after.has_path(other.bytes) }
+  } by {
+    path_stays(before, after, parent, byte, child, other.bytes)
+  }
+
+  // The new text's path is its parent's, and then the new child.
+  prove after.has_path(text) by { prove after.has_path(before.text_of(parent)) }
+
+  // A text that starts with a fragment has one.
+  prove after.is_tree() by { first_byte_or_later(before.fragments, text) }
+}
+
+// Whether the only change since `before` is one more child of `parent`.
+spec fn Matcher.has_added(self, before: Matcher, parent: Int, byte: u8, child: Context) -> Bool {
+  text = before.text_of(parent) + [byte]
+  @fragments == before.fragments
+    and @linked == before.linked
+    and @prefixes.size == @texts.size
+    and (if begins(@fragments, text) {
+      child == spoiled and @texts == before.texts
+    } else {
+      child == before.texts.size and @texts == before.texts + [text]
+    })
+    and every at, prefix in @prefixes {
+      if at == parent {
+        prefix.bytes == before.bytes_of(at) + [byte]
+          and prefix.children == before.children_of(at) + [child]
+      } else {
+        prefix.bytes == before.bytes_of(at) and prefix.children == before.children_of(at)
+      }
+    }
+}
+
+proof fn path_stays(
+  before: Matcher,
+  after: Matcher,
+  parent: Context,
+  byte: u8,
+  child: Context,
+  text: [u8],
+) {
+  require before.texts.size == before.prefixes.size,
+    before.is_prefix(parent),
+    not before.bytes_of(parent).has(byte)
+  require after.has_added(before, parent, byte, child), before.has_path(text)
+
+  claim after.has_path(text)
+
+  // The text doesn't go past the new child, which it would have needed.
+  prove not text.starts_with(before.text_of(parent) + [byte])
+}
+
 proof fn new_prefix_is_needed(matcher: Matcher, parent: Context, fragment: [u8]) {
   require matcher.is_tree(), matcher.is_prefix(parent)
   require matcher.text_of(parent).size + 1 < fragment.size,
