@@ -179,6 +179,7 @@ fn Matcher.link(edit self) {
 
     spec position = @linked.size - queue.size - 1
     for at in 0..@prefixes[parent].children.size {
+      // `after_byte` relies on this, since it uses the matcher while that's still being linked.
       invariant @fragments == old @fragments and @is_tree() and @is_complete() and @has_fallbacks()
       invariant 0 <= position < @linked.size and @linked[position] == parent
       invariant queue.items() == @linked[position + 1..] and @is_linked_up_to(position)

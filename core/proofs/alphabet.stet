@@ -100,6 +100,7 @@ proof fn one_copy_is_distinct(rules: Rules, symbols: [Text]) {
 
   // A symbol that's there has a copy.
   prove every symbol in symbols { symbols.count_of(symbol) == 1 } by {
+    // Without this, an importer's prover may miss it.
     count_of_positive(symbols, symbol)
   }
 
@@ -107,6 +108,7 @@ proof fn one_copy_is_distinct(rules: Rules, symbols: [Text]) {
   prove every i in 0..symbols.size {
     every j in 0..i { symbols[i] != symbols[j] }
   } by {
+    // The same goes for this.
     if symbols[i] == symbols[j] { repeat_has_two_copies(symbols, j, i) }
   }
 }

@@ -184,6 +184,7 @@ proof fn pair_does_not_clash(
         (second, first)
       }
 
+      // The shorter first piece starts the longer one, so the search began with these two.
       same_start(behind[0].bytes, behind[1..].join(""), ahead[0].bytes, ahead[1..].join(""))
       prove has_start(all, behind[0], ahead[0])
       prove every readings in all {
@@ -227,6 +228,7 @@ proof fn readings_never_end(
   if readings.can_end_with(first, second, pieces, length) {
     gap = readings.gap_bytes()
     if second.first() is some(piece) {
+      // The next piece agrees with the gap, so the search went on with it.
       first_piece_comes_first(second)
       if all.first_where(next => readings.leads_to(next, piece)) is some(next) {
         if piece.size < gap.size {

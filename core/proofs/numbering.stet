@@ -37,8 +37,10 @@ pub proof fn no_string_has_two_numbers(generator: Generator, a: Int, b: Int) {
   core_walks.every_number_has_a_walk(walks, a)
   states.walk_spells_a_valid_string(walks, generator.rules(), generator.alphabet, walks.numbered(a))
 
-  // Symbols lead back to their walk, and so to its number. So those of `b` differ.
+  // `b` has a walk of its own.
   core_walks.every_number_has_a_walk(walks, b)
+
+  // Symbols lead back to their walk, so its symbols differ from those of `a`.
   states.walk_spells_a_valid_string(walks, generator.rules(), generator.alphabet, walks.numbered(b))
 
   every_number_has_a_valid_string(generator, a)
