@@ -54,3 +54,13 @@ test "the refusal's message shows the example, and says what to do" {
 
   panic("the words were accepted")
 }
+
+test "a separator that no word contains can still run into the words" {
+  _ = Generator(phrases(["pre", "pre-", "fix", "-fix"], "--", 2)) catch refusal {
+    expect "{refusal}"
+      == `the symbols spell "pre---fix" in two ways, so give the separator a character that's in no symbol`
+    return
+  }
+
+  panic("the words were accepted")
+}
