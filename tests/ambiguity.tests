@@ -64,3 +64,27 @@ test "a separator that no word contains can still run into the words" {
 
   panic("the words were accepted")
 }
+
+// Whether the rules already do what a refusal's message advises.
+fn follows_advice(message: Str, words: [Text], separator: Str) -> Bool {
+  match message.cut_text(", so ").1 else "" {
+    "use a separator that no symbol contains" => not words.any(word => word.contains(separator))
+    else => panic("this test has to be told what the new advice means")
+  }
+}
+
+test "rules that follow the refusal's advice are never refused as ambiguous" (seed: Int) {
+  var rng = random.new(seed)
+  pieces: List<Text> = ["a", "é", "-"]
+  for _ in 0..50 {
+    words = List.filled_by(rng.between(2, 8), _ => some_text(edit rng, pieces[..rng.between(2, 3)]))
+    separator = some_text(edit rng, pieces)
+    _ = Generator(phrases(words, separator, rng.between(2, 4))) catch refusal {
+      expect not follows_advice("{refusal}", words, separator)
+    }
+  }
+}
+
+fn some_text(edit rng: random.Rng, pieces: [Text]) -> Text {
+  List.filled_by(rng.between(1, 3), _ => pieces[rng.below(pieces.size)]).join("")
+}
