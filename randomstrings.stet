@@ -33,8 +33,7 @@ RulesError is Shown {
     match self {
       :empty_symbol => "a class has an empty symbol"
       :empty_fragment => "a forbidden fragment is empty, and every string contains that"
-      :ambiguous(text) =>
-        "the symbols spell \"{text}\" in two ways, so use a separator that no symbol contains"
+      :ambiguous(text) => "the symbols spell \"{text}\" in two ways, so give the separator a character that's in no symbol"
       :nothing_allowed => "no string meets all of the rules"
     }
   }

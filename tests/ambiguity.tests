@@ -1,5 +1,5 @@
 import random
-import randomstrings { Class, Generator, Rules }
+import randomstrings { Class, Generator, Rules, characters }
 import ./model
 
 fn phrases(words: [Text], separator: Str, length: Size) -> Rules {
@@ -48,7 +48,7 @@ test "symbols are refused exactly when two sequences spell one text" (seed: Int)
 test "the refusal's message shows the example, and says what to do" {
   _ = Generator(phrases(["yo-yo", "yo"], "-", 2)) catch refusal {
     expect "{refusal}"
-      == `the symbols spell "yo-yo-yo" in two ways, so use a separator that no symbol contains`
+      == `the symbols spell "yo-yo-yo" in two ways, so give the separator a character that's in no symbol`
     return
   }
 
@@ -68,7 +68,8 @@ test "a separator that no word contains can still run into the words" {
 // Whether the rules already do what a refusal's message advises.
 fn follows_advice(message: Str, words: [Text], separator: Str) -> Bool {
   match message.cut_text(", so ").1 else "" {
-    "use a separator that no symbol contains" => not words.any(word => word.contains(separator))
+    "give the separator a character that's in no symbol" =>
+      characters(separator).any(character => not words.any(word => word.contains(character)))
     else => panic("this test has to be told what the new advice means")
   }
 }
