@@ -77,3 +77,8 @@ test "the risk agrees with the product on both sides of the switch to a series" 
 }
 
 test "a risk that's too small for a float is 0" { expect risk(10, 400, 1000) == 0.0 }
+
+test "a risk that a float can hold isn't 0" {
+  // 2^56 strings make about 2^111 pairs, so this is 2^-1020.
+  expect is_close(risk(2, 1131, 1 << 56), 8.900295434028806e-308)
+}
