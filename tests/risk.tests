@@ -82,3 +82,24 @@ test "a risk that a float can hold isn't 0" {
   // 2^56 strings make about 2^111 pairs, so this is 2^-1020.
   expect is_close(risk(2, 1131, 1 << 56), 8.900295434028806e-308)
 }
+
+// Below 10^-308 a float has fewer digits, so the nearest one may be a whole step away.
+fn is_close_for_a_float(found: F64, expected: F64) -> Bool {
+  is_close(found, expected) or (found - expected).abs() <= F64.from_bits(1)
+}
+
+test "a tiny risk agrees with the product, down to the smallest float" (seed: Int) {
+  var rng = random.new(seed)
+  length = rng.between(1000, 1100)
+  count = rng.between(2, 500)
+  expected = multiplied_risk(Nat.from_u64(1).shl(length), count)
+  expect is_close_for_a_float(risk(2, length, count), expected)
+}
+
+test "for any size of batch, twice the total halves a tiny risk" (seed: Int) {
+  var rng = random.new(seed)
+  count = rng.between(2, 1 << rng.between(1, 56))
+  doublings = rng.between(700, 1000)
+  expected = risk(2, 200, count) * (0.5).powi(doublings)
+  expect is_close_for_a_float(risk(2, 200 + doublings, count), expected)
+}
