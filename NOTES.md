@@ -26,5 +26,5 @@
 - A draw fails with `:stuck` after 128 unusable numbers in a row, which fair bytes give less than
   once in 2^128. A source that's unfair in any other way isn't noticed.
 - A batch that fails partway returns nothing, though it has used some bytes.
-- The risk is exactly 0 for fewer than two strings, and exactly 1 for more than the total. It loses
-  digits below 10^-290, and is 0 where a float can't hold it.
+- The risk is exactly 0 for fewer than two strings, and exactly 1 for more than the total. Otherwise
+  it's right to about 11 digits. Below 10^-308 it's the nearest float, which has fewer, and may be 0.

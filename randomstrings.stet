@@ -161,7 +161,7 @@ pub fn Generator.draw_batch<E>(
 
 // Returns the chance, from 0 to 1, that `count` strings would hold a duplicate if each were drawn
 // on its own. One batch never holds any. For several batches, pass their combined size to get an
-// upper bound. It's right to about 11 digits, down to a risk of 10^-290.
+// upper bound. It's right to about 11 digits, or as many as a float has for so small a risk.
 pub fn Generator.collision_risk(self, count: Size) -> F64 {
   claim if count < 2 { result == 0.0 }
   claim if count > @count() { result == 1.0 }

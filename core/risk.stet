@@ -4,7 +4,7 @@
 // -ln(1 - i / total) for each i below `count`. Working with h keeps the digits of a tiny risk,
 // which 1 minus a product would lose.
 
-import big { Integer, Nat }
+import big { Nat }
 
 // Up to this many draws, the hazard is added up term by term. Past it, the terms that the series
 // leaves out change the risk by less than 1 part in 10^11.
@@ -14,8 +14,14 @@ pub fn of_collision(total: Nat, count: Size) -> F64 {
   if count < 2 { return 0.0 }
   if total.compare(Nat.from_u64(u64(count))) < 0 { return 1.0 }
 
+  // A risk this small is the expected number of equal pairs, to a float's last digit. `share` would
+  // lose it, by getting too small for a float before the risk does.
+  pairs = Nat.from_u64(u64(count)).mul(Nat.from_u64(u64(count - 1))).shr(1)
+  equal_pairs = ratio(pairs, total)
+  if equal_pairs < F64.epsilon() { return equal_pairs }
+
   // Every i / total is taken as a part of this, since `total` may be too large for a float.
-  share = Integer.from_int(count).divide_to_float(total.to_integer()) else panic("it's at most 1")
+  share = ratio(Nat.from_u64(u64(count)), total)
   hazard = if count <= max_summed {
     summed_hazard(share, count)
   } else {
@@ -23,6 +29,10 @@ pub fn of_collision(total: Nat, count: Size) -> F64 {
   }
 
   -(-hazard).expm1()
+}
+
+fn ratio(part: Nat, total: Nat) -> F64 {
+  part.to_integer().divide_to_float(total.to_integer()) else panic("it's at most the count")
 }
 
 fn summed_hazard(share: F64, count: Size) -> F64 {
