@@ -87,13 +87,13 @@ its number. [core/validity.stet](core/validity.stet) says what "meets the rules"
   is refused as too large exactly when it's larger than the total, and then your source isn't called.
 - **Your source is only blamed** for an answer of the wrong size, or for 128 in a row that are out of
   range.
+- **Your source's own failure reaches you** from a draw or a batch, and it isn't called again.
 - The risk of a collision is 0 for fewer than two strings, and 1 for more than the total.
 
 **Where the proofs stop:**
 - They don't show that a call returns. It could still panic, run out of memory or take too long.
 - They count answers and picks. That equal counts make equal chances, if the bytes are fair and
   independent, is the usual argument and isn't checked by the prover.
-- Those about draws are for a source that doesn't fail.
 - They take Stet's `big` numbers and Unicode case folding as given.
 
 **Also checked on every call,** where a bug would cause a panic:
@@ -105,7 +105,6 @@ its number. [core/validity.stet](core/validity.stet) says what "meets the rules"
   drawn from, and a script runs rules of real size against known totals.
 - That a batch hands your source to the sampler unchanged, and so passes over no answer that's in
   range. It's compared with a plain shuffle of the same bytes.
-- That a source's own failure reaches you.
 - That `ignore_case` and `characters` treat Unicode as you'd expect, on a few examples.
 - Every other risk of a collision, against the plain product and a calculation to 400 digits.
 

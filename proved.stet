@@ -7,9 +7,11 @@ import big { Nat }
 import ./core/sampling { attempt_size, candidate }
 import ./randomstrings { Generator }
 
-// Any source at all, since nothing is assumed of its answers.
+pub data Outage { reason: Int }
+
+// Any source at all, since nothing is assumed of its answers, and any call may fail.
 pub port Source {
-  bytes(size: Size) -> List<u8>
+  bytes(size: Size) -> List<u8> fails Outage
 }
 
 pub fn batch_from_source(generator: Generator, count: Size) -> List<Text> {
@@ -21,6 +23,10 @@ pub fn batch_from_source(generator: Generator, count: Size) -> List<Text> {
     left = generator.count() - sampling.Deck.swap_remove.calls.size
     left == 1 or last Source.bytes(_) returned bytes and pick.value() == candidate(left, bytes)
   }
+
+  // If the source fails, it isn't asked again, and its own failure reaches the caller.
+  claim before Source.bytes(_) { Source.bytes never failed }
+  claim every Source.bytes(_) failed outage { fails Outage { reason } and reason == outage.reason }
 
   // Otherwise it only fails if a pick does.
   claim if fails and count <= generator.count() { sampling.below failed _ }
@@ -68,6 +74,10 @@ pub fn string_from_source(generator: Generator) -> Text {
     last Source.bytes(_) returned bytes
       and result.bytes == generator.text_at(candidate(generator.count(), bytes))
   }
+
+  // If the source fails, it isn't asked again, and its own failure reaches the caller.
+  claim before Source.bytes(_) { Source.bytes never failed }
+  claim every Source.bytes(_) failed outage { fails Outage { reason } and reason == outage.reason }
 
   claim if fails { sampling.below failed _ }
 

@@ -69,6 +69,7 @@ pub fn distinct_below<E>(
   spec var picked = List<Int>()
   for drawn in 0..count {
     invariant below.calls.size == drawn and deck.size.value() == bound.value() - drawn
+    invariant Deck.swap_remove.calls.size == drawn
     invariant picked == picks() and numbers_of(numbers) == dealt(bound.value(), picked)
     invariant every position: Nat {
       deck.at(position).value() == card_at(bound.value(), picked, position.value())

@@ -89,3 +89,21 @@ test "a batch uses every answer of the source that's in range, just as it was gi
     expect numbers.filter_map(number => generator.string_at(number)) == batch
   }
 }
+
+data Outage { call: Int }
+
+// Counts its calls, and fails on just one of them.
+fn flaky_bytes(edit calls: Int, failing_call: Int, size: Size) -> List<u8> {
+  calls += 1
+  if calls == failing_call { fail Outage { call: calls } }
+  List.filled(size, 0)
+}
+
+test "no string is made up when the source fails, even if it would recover" {
+  (symbols, length) = shapes[each(0..shapes.size)]
+  generator = numerals(symbols, length)
+  var calls = 0
+  expect generator.draw(size => flaky_bytes(edit calls, 1, size)) fails Outage { call: 1 }
+  expect generator.draw_batch(5, size => flaky_bytes(edit calls, 4, size)) fails Outage { call: 4 }
+  expect calls == 4
+}
