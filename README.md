@@ -80,8 +80,8 @@ its number. [core/validity.stet](core/validity.stet) says what "meets the rules"
   Every number below the total has equally many such answers, and at least one. More than half of all
   answers are in range ([proved.stet](proved.stet), [core/proofs/sampling.stet](core/proofs/sampling.stet)).
 - **A batch is one shuffle.** It has the size that you asked for, and its numbers differ. Each pick
-  is the source's latest answer, taken among all the numbers that are left, and every batch in every
-  order comes from exactly one list of picks.
+  is the source's next answer that's in range, taken among all the numbers that are left. No answer
+  is passed over or used twice, and every batch in every order comes from exactly one list of picks.
 - **Refusals are right.** Rules that allow nothing never give a generator, and rules are refused as
   allowing nothing only if no string meets them. An `ambiguous` text really has two readings. A batch
   is refused as too large exactly when it's larger than the total, and then your source isn't called.
@@ -103,8 +103,6 @@ its number. [core/validity.stet](core/validity.stet) says what "meets the rules"
 **Only tested:**
 - That calls return. Small rules are compared with a model that tries every sequence, longer ones are
   drawn from, and a script runs rules of real size against known totals.
-- That a batch hands your source to the sampler unchanged, and so passes over no answer that's in
-  range. It's compared with a plain shuffle of the same bytes.
 - That `ignore_case` and `characters` treat Unicode as you'd expect, on a few examples.
 - Every other risk of a collision, against the plain product and a calculation to 400 digits.
 

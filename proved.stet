@@ -18,10 +18,24 @@ pub fn batch_from_source(generator: Generator, count: Size) -> List<Text> {
   // A batch that's too large is refused before the source is asked for anything.
   claim if count > generator.count() { fails and Source.bytes never called }
 
+  // Each attempt asks for enough bytes, and no answer that's in range is passed over.
+  claim before Source.bytes(size) {
+    size == attempt_size(left_in(generator)) and has_only_missed(left_in(generator))
+  }
+
   // Each pick is the number that the source's last answer stands for, among all that are left.
   claim before sampling.Deck.swap_remove(_, pick) {
-    left = generator.count() - sampling.Deck.swap_remove.calls.size
-    left == 1 or last Source.bytes(_) returned bytes and pick.value() == candidate(left, bytes)
+    left = left_in(generator)
+    left == 1
+      or last Source.bytes(_) returned bytes
+        and bytes.size == attempt_size(left)
+        and pick.value() == candidate(left, bytes)
+  }
+
+  // No answer is used for two picks.
+  claim before sampling.Deck.swap_remove(_, _) {
+    left_in(generator) == 1
+      or after sampling.Deck.swap_remove(_, _) returned _ { Source.bytes called }
   }
 
   // If the source fails, it isn't asked again, and its own failure reaches the caller.
@@ -32,6 +46,18 @@ pub fn batch_from_source(generator: Generator, count: Size) -> List<Text> {
   claim if fails and count <= generator.count() { sampling.below failed _ }
 
   generator.draw_batch(count, size => Source.bytes(size))
+}
+
+// How many numbers a batch has yet to pick from.
+spec fn left_in(generator: Generator) -> Int {
+  generator.count() - sampling.Deck.swap_remove.calls.size
+}
+
+// Whether every answer since a batch's last pick is out of range.
+spec fn has_only_missed(left: Int) -> Bool {
+  after Source.bytes(_) returned bytes {
+    sampling.Deck.swap_remove called or candidate(left, bytes) >= left
+  }
 }
 
 pub fn number_from_source(bound: Nat) -> Nat {
