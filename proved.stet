@@ -42,6 +42,17 @@ pub fn batch_from_source(generator: Generator, count: Size) -> List<Text> {
   claim before Source.bytes(_) { Source.bytes never failed }
   claim every Source.bytes(_) failed outage { fails Outage { reason } and reason == outage.reason }
 
+  // The source is only blamed for a wrong size, or for 128 answers in a row that are out of range.
+  claim if fails :wrong_size {
+    last Source.bytes(size) returned bytes and bytes.size != size
+  }
+
+  claim if fails :stuck {
+    has_only_missed(left_in(generator))
+      and Source.bytes.calls.size >= 128
+      and after sampling.Deck.swap_remove(_, _) returned _ { Source.bytes.calls.size >= 128 }
+  }
+
   // Otherwise it only fails if a pick does.
   claim if fails and count <= generator.count() { sampling.below failed _ }
 
@@ -98,12 +109,25 @@ pub fn string_from_source(generator: Generator) -> Text {
 
   claim if succeeds and generator.count() > 1 {
     last Source.bytes(_) returned bytes
+      and bytes.size == attempt_size(generator.count())
       and result.bytes == generator.text_at(candidate(generator.count(), bytes))
   }
 
   // If the source fails, it isn't asked again, and its own failure reaches the caller.
   claim before Source.bytes(_) { Source.bytes never failed }
   claim every Source.bytes(_) failed outage { fails Outage { reason } and reason == outage.reason }
+
+  // The source is only blamed for a wrong size, or for 128 attempts that were all out of range.
+  claim if fails :wrong_size {
+    last Source.bytes(size) returned bytes and bytes.size != size
+  }
+
+  claim if fails :stuck {
+    Source.bytes.calls.size == 128
+      and every Source.bytes(_) returned bytes {
+        candidate(generator.count(), bytes) >= generator.count()
+      }
+  }
 
   claim if fails { sampling.below failed _ }
 
