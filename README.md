@@ -43,7 +43,7 @@ fn main() {
 | `max_repeat` | The most times in a row that any one symbol appears. |
 | `separator` | What goes between symbols. It doesn't count toward the length, or break a run. |
 | `forbidden` | Fragments that appear nowhere in the text, even inside a word or across a separator. |
-| `ignore_case` | Forbids those fragments in any case. Without it, they have to match exactly. |
+| `ignore_case` | Forbids those fragments in any case, letter for letter, so ß doesn't match SS. Without it, they have to match exactly. |
 
 ## Calls
 | Call | What it returns |
@@ -60,8 +60,12 @@ source of chance, so the strings are as hard to guess as those bytes. If the clo
 failure reaches you, and if it misbehaves you get a `SourceError`. A draw doesn't take constant time.
 
 ## Time and memory
-Counting is done once, in `Generator(rules)`. For voucher codes with 500 forbidden fragments, or
-passphrases from 7,776 words, it takes milliseconds, and a million such strings take about 5 seconds.
+Counting is done once, in `Generator(rules)`. With 500 forbidden fragments, it takes milliseconds for
+voucher codes, or for passphrases from 7,776 words with a separator that no fragment contains. A
+million such strings take 5 to 10 seconds.
+
+It's far slower if fragments can span words. Those passphrases take about 3 seconds to count if
+they're written as `AcornBadger` with `ignore_case`, and 15 seconds and 1.5 GB with `max_repeat` too.
 
 The work grows with the combinations of minimum counts, runs and fragments, and the memory also grows
 with the square of the length. A 20-character password with four classes, a minimum and a run limit

@@ -28,6 +28,12 @@ test "a second reading is refused even if a fragment rules that text out" {
   expect Generator(rules) fails :ambiguous("carpets")
 }
 
+test "a second reading is refused even if a limit on runs rules that text out" {
+  numbers = Class { symbols: List.filled_by(99, n => "{n + 1}"), max_run: 1 }
+  rules = Rules { length: 3, classes: [Class { symbols: ["cat", "dog"] }, numbers] }
+  expect Generator(rules) fails :ambiguous("111")
+}
+
 test "symbols are refused exactly when two sequences spell one text" (seed: Int) {
   var rng = random.new(seed)
   pieces: List<Text> = ["a", "é"]

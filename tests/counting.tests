@@ -149,6 +149,7 @@ test is_forbidden {
   "\u{212a}m", "KM", true  => true  // The kelvin sign is longer than the letter that it folds to.
   "\u{212a}m", "Km", false => false
   "ß", "ss", true          => false
+  "KIZ", "kız", true       => false  // Only Turkish and its kin pair I with a dotless ı.
   "é", "e\u{301}", true    => false
   "e\u{301}", "é", false   => false
 }
