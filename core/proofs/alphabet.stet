@@ -120,6 +120,7 @@ proof fn repeat_has_two_copies(symbols: [Text], first: Int, second: Int) {
 
   // Each side of `second` has one.
   prove symbols.count_of(symbols[first]) >= 2 by {
+    // Pruning would drop these steps, but an importer's prover may need them.
     (before, after) = (symbols[..second], symbols[second..])
     prove before[first] == symbols[first] and after[0] == symbols[first]
     count_of_positive(before, symbols[first])
