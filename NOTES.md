@@ -1,25 +1,7 @@
 # Notes
 
 ## Open questions
-- **What is "the risk of a collision in a batch", if a batch has no duplicates?** Taken literally
-  it's always 0. We report the chance that so many strings would hold a duplicate if each were drawn
-  on its own. That's also an upper bound for several batches that add up to so many.
-- **What is a "run"?** It could be one symbol repeated (`777`), or symbols of one class in a row
-  (`382`). Each has a limit of its own. Sequences such as `123` can be forbidden as fragments.
-- **Should symbols that spell one text in two ways be accepted if the rules exclude that text?** We
-  refuse them. So words mixed with the numbers 1 to 99 need a separator, because `1` + `11` reads as
-  `11` + `1`, even if `max_run: 1` keeps numbers apart. Accepting them takes a search of pairs of
-  states, which is slower and needs new proofs.
-- **Should there be a limit on the work of counting?** There's none, so costly rules run out of time
-  or memory, even some that allow nothing, such as no classes and a length of a billion. Near the
-  largest length, 2^56, adding up the minimum counts can also panic. The alternative is a limit that
-  the caller sets, with a refusal of its own.
-- **Should texts that a reader takes as the same count as the same?** We compare bytes, so a composed
-  é and an e with a combining accent are two symbols, and forbidding one doesn't forbid the other.
-  `ignore_case` folds one character at a time, in no particular language, so ß doesn't match ss, nor
-  ı match I. Callers have to list each form. The alternative is to normalize, and to fold in full.
-- **Does the time that a draw takes have to be secret?** It depends on the string that's drawn, which
-  matters if an attacker can time the drawing of a password.
+None.
 
 ## Rules that must always hold
 1. Every string that I get meets every rule that I stated.
@@ -29,6 +11,11 @@
 5. If my rules allow nothing, or fewer strings than I asked for, I'm refused before any of my random
    bits are used.
 6. The risk of a collision is right even when it's tiny, or the batch is huge.
+7. A campaign never gives me a string that I listed or that it gave before. Given fair bits, every
+   remaining string is equally likely, and so is every batch of them, in every order.
+8. The number remaining is exact. I'm refused for too few exactly when I ask for more than that, and
+   before any of my bits are used.
+9. A text has a number exactly when it's a valid string, and that number gives the same text back.
 
 ## Other rules
 - A length of 0 is accepted, and allows just the empty string if no class has a minimum.
@@ -39,3 +26,21 @@
 - A batch that fails partway returns nothing, though it has used some bytes.
 - The risk is exactly 0 for fewer than two strings, and exactly 1 for more than the total. Otherwise
   it's right to about 11 digits. Below 10^-308 it's the nearest float, which has fewer, and may be 0.
+- The risk of a collision is that among so many independent draws from all valid strings.
+- Runs of a class (`382`) and repeats of a symbol (`777`) each have their own limit.
+- Symbols that spell a text in two ways are refused, even if another rule excludes that text.
+- Texts are compared by bytes, so the two forms of é differ. Case is folded one character at a time.
+- A text is looked up exactly. Nothing is trimmed, and `ignore_case` only concerns fragments.
+- A campaign counts a repeated entry once. An entry that isn't a valid string takes nothing away, and
+  is reported once, in the order first listed.
+- Starting a campaign takes no bytes and can't fail. Nor can a batch of 0, and the last remaining
+  string takes no bytes.
+- A request that fails, even partway, leaves the campaign as it was.
+- What a campaign draws depends only on the rules, the set of issued valid strings, the request and
+  the bytes.
+- Drawing doesn't slow down, get stuck or need more bytes because few strings remain.
+
+### Limits
+- Counting has no limit on its work, and is slow for fragments that span words. Costly rules run out
+  of time or memory, even some that allow nothing, and near a length of 2^56 they can panic.
+- A draw needn't take constant time.
