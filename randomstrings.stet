@@ -9,6 +9,7 @@ import unicode
 import ./core/alphabet { Alphabet }
 import ./core/ambiguity
 import ./core/checker { Checker }
+import ./core/reader { Reader }
 import ./core/risk
 import ./core/rules as core_rules
 import ./core/sampling
@@ -55,7 +56,7 @@ pub fn characters(text: Str) -> List<Text> {
 }
 
 // The strings that meet some rules, counted and ready to be drawn.
-pub type Generator { alphabet: Alphabet, walks: Walks, checker: Checker }
+pub type Generator { alphabet: Alphabet, walks: Walks, checker: Checker, reader: Reader }
   // Rules that allow nothing never get as far as a draw.
   claim @walks.count() > 0
   // The walks are those of the rules that it was made from.
@@ -105,7 +106,8 @@ pub fn Generator.new(rules: Rules) -> Generator fails RulesError {
 
   if walks.total().is_zero() { fail :nothing_allowed }
 
-  Generator { alphabet, walks, checker: Checker.new(rules) }
+  reader = Reader.new(alphabet.symbols, rules.separator)
+  Generator { alphabet, walks, checker: Checker.new(rules), reader }
 }
 
 // Returns the exact number of strings that meet the rules.
@@ -176,6 +178,14 @@ pub fn Generator.string_at(self, number: Nat) -> Text? {
   claim if result is some(text) { @allows(text) and text.bytes == @text_at(number.value()) }
 
   if number.compare(@total()) < 0 { @spell(number) } else { none }
+}
+
+// Returns the number that `string_at` has for this text, or none if it isn't a valid string. The
+// match is exact, byte for byte, even if the rules ignore the case of fragments.
+pub fn Generator.number_of(self, text: Str) -> Nat? {
+  positions = try @reader.split(text, @walks.length)
+  walk = try @walks.follow(@alphabet.labels(positions))
+  @walks.number(walk)
 }
 
 fn Generator.spell(self, number: Nat) -> Text {

@@ -98,6 +98,17 @@ pub fn Alphabet.spell(self, labels: [Size]) -> List<Text> {
   spelled
 }
 
+// Returns the labels that spell the symbols at these positions.
+pub fn Alphabet.labels(self, positions: [Size]) -> List<Size> {
+  var labels = List<Size>()
+  for at, position in positions {
+    // Two symbols trade labels, so trading again undoes it.
+    labels.push(if at == 0 { position } else { @symbol_after(positions[at - 1], position) })
+  }
+
+  labels
+}
+
 fn Alphabet.symbol_after(self, previous: Size, label: Size) -> Size {
   first = @group_starts[previous]
   if label == first { previous } else if label == previous { first } else { label }

@@ -80,6 +80,34 @@ pub fn Walks.labels(self, walk: [Step]) -> List<Size> {
   labels
 }
 
+// Returns the walk whose steps have these labels, or none if there's no such walk.
+pub fn Walks.follow(self, labels: [Size]) -> List<Step>? {
+  var walk = List<Step>(), node = 0
+  for label in labels {
+    edges = @nodes[node].edges
+    at = try edges.find_where(edge => edge.first_label <= label < edge.first_label + edge.width)
+    walk.push(Step { edge: at, choice: label - edges[at].first_label })
+    node = edges[at].target
+  }
+
+  if walk.size == @length and @nodes[node].is_final { walk } else { none }
+}
+
+// Returns a walk's number, which is how many walks come before it.
+pub fn Walks.number(self, walk: [Step]) -> Nat {
+  var number = Nat.zero(), node = 0
+  for at, step in walk {
+    left = @length - at - 1
+    edges = @nodes[node].edges
+    node = edges[step.edge].target
+    number = number
+      .add(@count_through(edges[..step.edge], left))
+      .add(times(@completions[left][node], step.choice))
+  }
+
+  number
+}
+
 fn Walks.add_row(edit self) {
   claim @nodes == old @nodes and @length == old @length
 

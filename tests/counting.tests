@@ -19,6 +19,19 @@ fn expect_model_agrees(rules: Rules) {
     generator = Generator(rules)
     expect generator.total() == Nat.from_u64(u64(valid.size))
     expect all_strings(generator) == valid
+    expect_lookups_agree(generator, rules, Set.of(valid))
+  }
+}
+
+// Looks up every sequence of symbols, and some near misses.
+fn expect_lookups_agree(generator: Generator, rules: Rules, valid: Set<Text>) {
+  for spelled in model.all_texts(rules) {
+    cut = spelled.first_bytes(max(spelled.size - 1, 0))
+    for text in [spelled, "{cut}", "a{spelled}", "{spelled}-", spelled.upper_ascii()] {
+      number = generator.number_of(text)
+      expect (number is not none) == valid.has(text)
+      if number is some(found) { expect generator.string_at(found) == text }
+    }
   }
 }
 
@@ -115,6 +128,10 @@ test "the first, the last and some drawn strings of long rules are valid" (seed:
   expect found.all(
     text => text.char_count() == rules.length and model.is_valid(rules, characters(text))
   )
+
+  for text in found {
+    expect generator.number_of(text) is some(number) and generator.string_at(number) == text
+  }
 }
 
 test "a fragment is found across words, and no separator follows the last word" {

@@ -12,8 +12,13 @@ pub fn valid_strings(rules: Rules) -> List<Text> {
 
 // Returns whether two sequences of symbols, valid or not, have the same text.
 pub fn is_ambiguous(rules: Rules) -> Bool {
-  texts = sequences(rules).map(symbols => symbols.join(rules.separator))
+  texts = all_texts(rules)
   Set.of(texts).size < texts.size
+}
+
+// Returns the text of each sequence of symbols, valid or not.
+pub fn all_texts(rules: Rules) -> List<Text> {
+  sequences(rules).map(symbols => symbols.join(rules.separator))
 }
 
 fn sequences(rules: Rules) -> List<List<Text>> {

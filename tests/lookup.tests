@@ -1,0 +1,55 @@
+// counting.tests also compares lookups with the model, for all of its rules.
+
+import big { Nat }
+import randomstrings { Class, Generator, Rules }
+import ./samples { nat, nine_codes, pins }
+
+test "a valid string has the number that gives it" {
+  generator = nine_codes()
+  for number, text in ["A1", "A2", "B1", "1A", "1B", "12", "2A", "2B", "21"] {
+    expect generator.number_of(text) == nat(number)
+    expect generator.string_at(nat(number)) == text
+  }
+}
+
+test "a text that breaks a rule, or only nearly matches, has no number" {
+  expect nine_codes().number_of(each("B2", "AB", "11", "a1", "A3", "A", "A1A", "A1 ", "")) is none
+}
+
+test "words are looked up without a separator" {
+  letters = Generator(Rules { length: 2, classes: [Class { symbols: ["a", "b", "ab"] }] })
+  expect letters.number_of("ab") == nat(1)
+  expect letters.number_of("abab") == nat(6)
+  expect letters.number_of("aba") == nat(8)
+  expect letters.number_of(each("a", "bba")) is none
+
+  words = Generator(Rules { length: 2, classes: [Class { symbols: ["car", "carp", "pet"] }] })
+  expect words.number_of("carpet") == nat(2)
+  expect words.number_of("carppet") == nat(5)
+}
+
+test "words that contain the separator are looked up" {
+  words = Class { symbols: ["yo-yo", "t-shirt", "hat"] }
+  generator = Generator(Rules { length: 2, classes: [words], separator: "-", max_repeat: 1 })
+  expect generator.number_of("yo-yo-t-shirt") == nat(0)
+  expect generator.number_of("hat-yo-yo") == nat(5)
+  expect generator.number_of(each("yo-yo", "yo-yo-yo-yo", "hat-yo-yo-")) is none
+}
+
+test "with a length of 0, only the empty text has a number" {
+  generator = Generator(Rules { length: 0, classes: [], separator: each("", "-") })
+  expect generator.number_of("") == nat(0)
+  expect generator.number_of("-") is none
+}
+
+test "texts are compared by their bytes" {
+  generator = Generator(Rules { length: 1, classes: [Class { symbols: ["e", "\u{e9}"] }] })
+  expect generator.number_of("\u{e9}") == nat(1)
+  expect generator.number_of("e\u{301}") is none
+}
+
+test "a number can be larger than a machine word" {
+  generator = pins(40)
+  number = Nat.from_u64(7).pow(47)
+  expect generator.number_of(generator.string_at(number) else "") == number
+}

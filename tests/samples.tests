@@ -1,0 +1,21 @@
+// Rules that several files of tests use.
+
+import big { Nat }
+import randomstrings { Class, Generator, Rules, characters }
+
+// Its strings, in order, are A1, A2, B1, 1A, 1B, 12, 2A, 2B and 21.
+pub fn nine_codes() -> Generator {
+  Generator(Rules {
+    length: 2,
+    classes: [Class { symbols: ["A", "B"] }, Class { symbols: ["1", "2"], min_count: 1 }],
+    max_repeat: 1,
+    forbidden: ["b2"],
+    ignore_case: true,
+  })
+}
+
+pub fn pins(length: Size) -> Generator {
+  Generator(Rules { length, classes: [Class { symbols: characters("0123456789") }] })
+}
+
+pub fn nat(number: Size) -> Nat { Nat.from_u64(u64(number)) }
