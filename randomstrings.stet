@@ -6,7 +6,7 @@ part campaign, core/proofs/numbering
 
 import big { Nat }
 import unicode
-import ./core/alphabet { Alphabet }
+import ./core/alphabet { Alphabet, symbols_at }
 import ./core/ambiguity
 import ./core/checker { Checker }
 import ./core/reader { Reader }
@@ -64,6 +64,7 @@ pub type Generator { alphabet: Alphabet, walks: Walks, checker: Checker, reader:
   claim not @checker.rules.forbidden.has("")
     and states.are_walks_of(@walks, @checker.rules, @alphabet)
   claim ambiguity.is_unambiguous(@alphabet.symbols, @checker.rules.separator, @checker.rules.length)
+  claim @reader.symbols == @alphabet.symbols and @reader.separator == @checker.rules.separator
 
 // Counts the strings that meet `rules`. This is the slow step, so keep the result for later draws.
 pub fn Generator.new(rules: Rules) -> Generator fails RulesError {
@@ -184,7 +185,14 @@ pub fn Generator.string_at(self, number: Nat) -> Text? {
 // Returns the number that `string_at` has for this text, or none if it isn't a valid string. The
 // match is exact, byte for byte, even if the rules ignore the case of fragments.
 pub fn Generator.number_of(self, text: Str) -> Nat? {
+  claim (result is not none) == @allows(text)
+  claim if result is some(number) {
+    number.value() < @count() and @text_at(number.value()) == text.bytes
+  }
+
+  proof valid_spellings_are_readings(self, text)
   positions = try @reader.split(text, @walks.length)
+  proof reading_decides_text(self, symbols_at(@alphabet.symbols, positions), text)
   walk = try @walks.follow(@alphabet.labels(positions))
   @walks.number(walk)
 }

@@ -100,8 +100,14 @@ pub fn Alphabet.spell(self, labels: [Size]) -> List<Text> {
 
 // Returns the labels that spell the symbols at these positions.
 pub fn Alphabet.labels(self, positions: [Size]) -> List<Size> {
+  proved require @is_consistent(), every position in positions { position < @symbols.size }
+
+  claim result == @labels_for(symbols_at(@symbols, positions))
+
   var labels = List<Size>()
   for at, position in positions {
+    invariant labels == @labels_for(symbols_at(@symbols, positions[..at]))
+
     // Two symbols trade labels, so trading again undoes it.
     labels.push(if at == 0 { position } else { @symbol_after(positions[at - 1], position) })
   }
@@ -283,6 +289,18 @@ pub spec fn Alphabet.spelled(self, labels: [Int]) -> [Text] {
   last = labels.last() else return []
   earlier = @spelled(labels[..labels.size - 1])
   earlier + [@symbol_for(earlier, last)]
+}
+
+pub spec fn Alphabet.labels_for(self, symbols: [Text]) -> [Int] {
+  claim result.size == symbols.size
+
+  last = symbols.last() else return []
+  earlier = symbols[..symbols.size - 1]
+  @labels_for(earlier) + [@label_for(earlier, last)]
+}
+
+pub spec fn symbols_at(symbols: [Text], positions: [Int]) -> [Text] {
+  positions.map(position => symbols.get(position) else "")
 }
 
 // The symbol that a label stands for, when it follows `earlier`.

@@ -9,7 +9,9 @@ import ./alphabet as alphabets { Alphabet, Group, labels_before }
 import ./fragments { Context }
 import ./rules { Class, Rules }
 import ./validity { is_good_start, is_valid, repeat_size, run_size, shortfall }
-import ./walks { Edge, Node, Step, Walks, edges_of, end_of, is_path, labels_of }
+import ./walks {
+  Edge, Node, Step, Walks, edges_of, end_of, is_path, labels_of, step_for, steps_for,
+}
 
 data State {
   // For each class, how many more of its symbols the string needs.

@@ -82,8 +82,17 @@ pub fn Walks.labels(self, walk: [Step]) -> List<Size> {
 
 // Returns the walk whose steps have these labels, or none if there's no such walk.
 pub fn Walks.follow(self, labels: [Size]) -> List<Step>? {
+  spec steps = steps_for(@nodes, labels)
+
+  claim (result is not none) == @is_walk(steps)
+  claim if result is some(walk) { walk == steps }
+
   var walk = List<Step>(), node = 0
-  for label in labels {
+  for done, label in labels {
+    invariant walk == steps_for(@nodes, labels[..done])
+    invariant is_path(@nodes, walk) and node == end_of(@nodes, walk)
+
+    proof start_is_a_path(@nodes, labels, done + 1)
     edges = @nodes[node].edges
     at = try edges.find_where(edge => edge.first_label <= label < edge.first_label + edge.width)
     walk.push(Step { edge: at, choice: label - edges[at].first_label })
@@ -95,8 +104,12 @@ pub fn Walks.follow(self, labels: [Size]) -> List<Step>? {
 
 // Returns a walk's number, which is how many walks come before it.
 pub fn Walks.number(self, walk: [Step]) -> Nat {
+  claim if @is_walk(walk) { result.value() == @number_of(walk) }
+
   var number = Nat.zero(), node = 0
   for at, step in walk {
+    invariant node == end_of(@nodes, walk[..at]) and number.value() == @number_of(walk[..at])
+
     left = @length - at - 1
     edges = @nodes[node].edges
     node = edges[step.edge].target
@@ -191,6 +204,22 @@ pub spec fn labels_of(nodes: [Node], steps: [Step]) -> [Int] {
   earlier = steps[..steps.size - 1]
   first_label = edges_of(nodes, end_of(nodes, earlier)).get(last.edge)?.first_label else 0
   labels_of(nodes, earlier) + [first_label + last.choice]
+}
+
+// The path that has these labels, if there is one.
+pub spec fn steps_for(nodes: [Node], labels: [Int]) -> [Step] {
+  claim result.size == labels.size
+
+  last = labels.last() else return []
+  path = steps_for(nodes, labels[..labels.size - 1])
+  path + [step_for(edges_of(nodes, end_of(nodes, path)), last)]
+}
+
+// If no edge has the label, this is a step that can't be taken.
+pub spec fn step_for(edges: [Edge], label: Int) -> Step {
+  at = edges.find_where(edge => edge.first_label <= label < edge.first_label + edge.width)
+    else edges.size
+  Step.nearest(at, label - (edges.get(at)?.first_label else 0))
 }
 
 spec fn is_step(nodes: [Node], node: Int, step: Step) -> Bool {

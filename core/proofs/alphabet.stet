@@ -258,7 +258,8 @@ pub proof fn label_names_a_symbol(alphabet: Alphabet, rules: Rules, earlier: [Te
 }
 
 pub proof fn symbol_has_a_label(alphabet: Alphabet, rules: Rules, earlier: [Text], symbol: Text) {
-  require alphabet.fits(rules), is_good_start(rules, earlier), rules.lists(symbol)
+  require alphabet.fits(rules), rules.lists(symbol)
+  require if earlier.last() is some(last) { rules.lists(last) }
 
   claim 0 <= alphabet.label_for(earlier, symbol) < alphabet.symbols.size
   claim alphabet.symbol_for(earlier, alphabet.label_for(earlier, symbol)) == symbol

@@ -54,6 +54,47 @@ pub proof fn no_string_has_two_numbers(generator: Generator, a: Int, b: Int) {
   )
 }
 
+proof fn valid_spellings_are_readings(generator: Generator, text: Str) {
+  claim every symbols: List<Text> {
+    if is_valid_spelling(generator.rules(), symbols, text) {
+      generator.reader.is_reading(symbols, text, generator.walks.length)
+    }
+  }
+}
+
+// A text has only one reading, so it's valid exactly when that reading's labels make a walk.
+proof fn reading_decides_text(generator: Generator, reading: [Text], text: Str) {
+  require generator.reader.is_reading(reading, text, generator.walks.length)
+
+  spec walk = core_walks.steps_for(generator.walks.nodes, generator.alphabet.labels_for(reading))
+  spec number = generator.walks.number_of(walk)
+
+  claim generator.walks.is_walk(walk) == generator.allows(text)
+  claim if generator.walks.is_walk(walk) {
+    0 <= number < generator.count() and generator.text_at(number) == text.bytes
+  }
+
+  (walks, rules, alphabet) = (generator.walks, generator.rules(), generator.alphabet)
+  states.path_follows_labels(walks, alphabet, reading)
+  if walks.is_walk(walk) {
+    states.path_spells_its_symbols(walks, rules, alphabet, reading)
+    core_walks.every_walk_has_a_number(walks, walk)
+    number_picks_one_walk(walks, number, walk)
+    every_number_has_a_valid_string(generator, number)
+    prove is_valid_spelling(rules, reading, text)
+  }
+
+  valid_spellings_are_readings(generator, text)
+  prove every symbols: List<Text> {
+    if is_valid_spelling(rules, symbols, text) { walks.is_walk(walk) }
+  } by {
+    pair = ambiguity.Pair { first: symbols, second: reading }
+    prove not pair.clashes(alphabet.symbols, rules.separator, rules.length)
+    prove symbols == reading
+    valid_symbols_are_counted(walks, rules, alphabet, symbols)
+  }
+}
+
 proof fn valid_symbols_are_counted(
   walks: Walks,
   rules: Rules,

@@ -27,9 +27,30 @@ pub spec fn path_for(walks: Walks, alphabet: Alphabet, symbols: [Text]) -> [Step
   ]
 }
 
-spec fn step_for(edges: [Edge], label: Int) -> Step {
-  at = edges.find_where(edge => edge.first_label <= label < edge.first_label + edge.width) else 0
-  Step.nearest(at, label - (edges.get(at)?.first_label else 0))
+pub proof fn path_follows_labels(walks: Walks, alphabet: Alphabet, symbols: [Text]) {
+  claim path_for(walks, alphabet, symbols) == steps_for(walks.nodes, alphabet.labels_for(symbols))
+
+  if symbols.size > 0 {
+    path_follows_labels(walks, alphabet, symbols[..symbols.size - 1])
+  }
+}
+
+pub proof fn path_spells_its_symbols(
+  walks: Walks,
+  rules: Rules,
+  alphabet: Alphabet,
+  symbols: [Text],
+) {
+  require alphabet.fits(rules), every symbol in symbols { alphabet.symbols.has(symbol) }
+  require is_path(walks.nodes, path_for(walks, alphabet, symbols))
+
+  claim symbols_of(walks, alphabet, path_for(walks, alphabet, symbols)) == symbols
+
+  if symbols.last() is some(last) {
+    earlier = symbols[..symbols.size - 1]
+    path_spells_its_symbols(walks, rules, alphabet, earlier)
+    alphabets.symbol_has_a_label(alphabet, rules, earlier, last)
+  }
 }
 
 pub proof fn walk_spells_a_valid_string(

@@ -141,6 +141,17 @@ proof fn steps_are_in_order(nodes: [Node], node: Int, a: Step, b: Step, left: In
   }
 }
 
+// A label with no edge rules out every walk that starts that way.
+proof fn start_is_a_path(nodes: [Node], labels: [Int], size: Int) {
+  require 0 <= size <= labels.size
+
+  claim if is_path(nodes, steps_for(nodes, labels)) {
+    is_path(nodes, steps_for(nodes, labels[..size]))
+  }
+
+  if size < labels.size { start_is_a_path(nodes, labels[..labels.size - 1], size) }
+}
+
 // Makes a step from a proof's numbers, which have no limits.
 pub spec fn Step.nearest(edge: Int, choice: Int) -> Step {
   Step { edge: edge.clamp(0, 1 << 56), choice: choice.clamp(0, 1 << 56) }
