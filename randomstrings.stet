@@ -2,7 +2,7 @@
 
 pub module
 
-part campaign, core/proofs/numbering
+part campaign, core/proofs/issuing, core/proofs/numbering
 
 import big { Nat }
 import unicode
@@ -10,7 +10,7 @@ import ./core/alphabet { Alphabet, symbols_at }
 import ./core/ambiguity
 import ./core/checker { Checker }
 import ./core/reader { Reader }
-import ./core/remaining { Remaining }
+import ./core/remaining as core_remaining { Remaining }
 import ./core/risk
 import ./core/rules as core_rules
 import ./core/sampling
