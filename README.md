@@ -6,7 +6,7 @@ strings exactly, and uses your random bytes to pick one by its number.
 Add it to a program with `stet add PATH/TO/THIS/FOLDER local/randomstrings`, and then:
 
 ```stet
-import local/randomstrings { Class, Generator, Rules, characters }
+import local/randomstrings { Campaign, Class, Generator, Rules, characters }
 
 fn main() {
   vouchers = Generator(Rules {
@@ -22,7 +22,14 @@ fn main() {
 
   Console.print("{vouchers.total()}")  // 401867124088
   Console.print(vouchers.collision_risk(100_000).to_fixed(4))  // 0.0124
-  for code in vouchers.draw_batch(5, size => Random.bytes(size)) { Console.print(code) }
+  var issued = vouchers.draw_batch(5, size => Random.bytes(size))
+
+  // Months later, top up from all the codes that you've stored, and none is issued again.
+  var campaign = Campaign(vouchers, issued)
+  for entry in campaign.invalid_entries() { Console.print("not a voucher: {entry}") }
+  issued += campaign.draw_batch(3, size => Random.bytes(size))
+  Console.print("{campaign.remaining()}")  // 401867124080
+  for code in issued { Console.print(code) }
 
   // A real passphrase needs a list of thousands.
   words = Class { symbols: ["acorn", "badger", "cedar", "dune"] }
@@ -51,13 +58,35 @@ fn main() {
 | `Generator(rules)` | The counted strings. It fails with a `RulesError` if the rules allow nothing, if a symbol or a fragment is empty, or if the symbols spell one text in two ways, as `car` + `pets` and `carpet` + `s` do. |
 | `total()` | The exact number of valid strings, as a `big.Nat`. |
 | `draw(random_bytes)` | One string. |
-| `draw_batch(count, random_bytes)` | So many different strings. It fails with `TooFewStrings` if there aren't enough. Separate batches may share strings. |
+| `draw_batch(count, random_bytes)` | So many different strings. It fails with `TooFewStrings` if there aren't enough. Separate batches may share strings, unless they come from a campaign. |
 | `collision_risk(count)` | The chance that so many strings hold a duplicate if each is drawn on its own. For several batches, their combined size gives an upper bound. |
 | `string_at(number)` | The string that has this number, from 0 up to the total, or none past the end. |
+| `number_of(text)` | That string's number, or none if the text isn't a valid string. The match is exact, even with `ignore_case`, and nothing is trimmed. |
 
 `random_bytes` is a closure that returns as many bytes as it's asked for. The package has no other
 source of chance, so the strings are as hard to guess as those bytes. If the closure fails, its
 failure reaches you, and if it misbehaves you get a `SourceError`. A draw doesn't take constant time.
+
+## Campaigns
+A campaign draws only the strings that haven't been issued. It saves nothing, so store each string
+before you hand it out. After a restart, a campaign started from all of them goes on exactly as the
+old one would have.
+
+**Two campaigns running at once know nothing of each other,** and may issue the same string. That
+includes a copy of a campaign, so pass yours around with `edit`. Nor does a generator know of its
+campaigns, or they of its own draws.
+
+| Call | What it returns |
+|-|-|
+| `Campaign(generator, issued)` | A campaign that starts from these texts, in any order. A repeated one counts once, and one that isn't a valid string takes nothing away. It can't fail. |
+| `invalid_entries()` | The listed texts that aren't valid strings, each once, in the order first listed. |
+| `remaining()` | The exact number of strings that remain, as a `big.Nat`. |
+| `is_issued(text)` | Whether this is a valid string that was listed or drawn. |
+| `draw(random_bytes)` | One remaining string, which then counts as issued. |
+| `draw_batch(count, random_bytes)` | So many of them. |
+
+If too few remain, either draw fails with `TooFewRemaining { remaining, requested }` before it calls
+your source. A request that fails for any reason leaves the campaign as it was.
 
 ## Time and memory
 Counting is done once, in `Generator(rules)`. With 500 forbidden fragments, it takes milliseconds for
@@ -71,6 +100,11 @@ The work grows with the combinations of minimum counts, runs and fragments, and 
 with the square of the length. A 20-character password with four classes, a minimum and a run limit
 on each, and 500 fragments takes about 4 seconds to count. Dozens of classes with minimums won't fit
 in memory. The package sets no limit, so bound any rules that come from strangers.
+
+Starting a campaign from a million of the vouchers above, and then drawing 100,000 and 1,000 single
+ones, takes about 4 seconds. A draw never retries for a string that's been issued. It searches the
+issued ones, which takes some tens of microseconds among a million, however many or few remain. A
+campaign owns its generator, so it gets a copy if you go on using yours.
 
 ## How far you can rely on it
 The rules are turned into a graph, in which each walk spells one string, and a draw picks a walk by
@@ -92,6 +126,13 @@ its number. [core/validity.stet](core/validity.stet) says what "meets the rules"
 - **Your source is only blamed** for an answer of the wrong size, or for 128 in a row that are out of
   range.
 - **Your source's own failure reaches you** from a draw or a batch, and it isn't called again.
+- **A text has a number exactly when it's a valid string,** and that number gives the same text back.
+- **A campaign never repeats a string.** It starts with just the valid texts that you listed as issued.
+  It draws different valid strings that aren't issued, and then just those are added. A request that
+  fails changes nothing ([campaign.stet](campaign.stet)).
+- **The number remaining is exact,** and a request is refused as too large exactly when it's larger.
+- **A campaign's batch is one shuffle** of the ranks of all the remaining strings, and each of those
+  strings has a rank of its own ([core/proofs/issuing.stet](core/proofs/issuing.stet)).
 - The risk of a collision is 0 for fewer than two strings, and 1 for more than the total.
 
 **Where the proofs stop:**
@@ -102,12 +143,13 @@ its number. [core/validity.stet](core/validity.stet) says what "meets the rules"
 
 **Also checked on every call,** where a bug would cause a panic:
 - Each string meets every rule. That check is proved to pass exactly the strings that do.
-- A batch has no duplicates.
+- A generator's batch has no duplicates.
 
 **Only tested:**
 - That calls return. Small rules are compared with a model that tries every sequence, longer ones are
   drawn from, and a script runs rules of real size against known totals.
 - That `ignore_case` and `characters` treat Unicode as you'd expect, on a few examples.
+- That a restarted campaign draws what the old one would have, and the list of invalid entries.
 - Every other risk of a collision, against the plain product and a calculation to 400 digits.
 
 A program that imports the package proves some of these claims again, which takes about a minute the
