@@ -123,16 +123,18 @@ its number. [core/validity.stet](core/validity.stet) says what "meets the rules"
 - **Refusals are right.** Rules that allow nothing never give a generator, and rules are refused as
   allowing nothing only if no string meets them. An `ambiguous` text really has two readings. A batch
   is refused as too large exactly when it's larger than the total, and then your source isn't called.
-- **Your source is only blamed** for an answer of the wrong size, or for 128 in a row that are out of
-  range.
+- **A generator only blames your source** for an answer of the wrong size, or for 128 in a row that
+  are out of range.
 - **Your source's own failure reaches you** from a draw or a batch, and it isn't called again.
 - **A text has a number exactly when it's a valid string,** and that number gives the same text back.
 - **A campaign never repeats a string.** It starts with just the valid texts that you listed as issued.
   It draws different valid strings that aren't issued, and then just those are added. A request that
   fails changes nothing ([campaign.stet](campaign.stet)).
 - **The number remaining is exact,** and a request is refused as too large exactly when it's larger.
+  Then your source isn't called.
 - **A campaign's batch is one shuffle** of the ranks of all the remaining strings, and each of those
-  strings has a rank of its own ([core/proofs/issuing.stet](core/proofs/issuing.stet)).
+  strings has a rank of its own ([core/proofs/issuing.stet](core/proofs/issuing.stet)). Its picks use
+  your source's answers as a generator's do, and a single draw is a batch of one.
 - The risk of a collision is 0 for fewer than two strings, and 1 for more than the total.
 
 **Where the proofs stop:**
@@ -150,6 +152,7 @@ its number. [core/validity.stet](core/validity.stet) says what "meets the rules"
   drawn from, and a script runs rules of real size against known totals.
 - That `ignore_case` and `characters` treat Unicode as you'd expect, on a few examples.
 - That a restarted campaign draws what the old one would have, and the list of invalid entries.
+- When a campaign blames your source.
 - Every other risk of a collision, against the plain product and a calculation to 400 digits.
 
 A program that imports the package proves some of these claims again, which takes about a minute the

@@ -80,6 +80,12 @@ pub fn Campaign.draw<E>(edit self, random_bytes: fn(Size) -> List<u8> fails E) -
   claim if succeeds { @is_after(old self, [result]) } else { identical(self, old self) }
   claim (fails TooFewRemaining) == ((old self).count() == 0)
 
+  // It's as fair as a batch, since it is one.
+  claim Campaign.draw_batch.calls.size == 1
+  claim if succeeds {
+    last Campaign.draw_batch(_, _, _) returned batch and batch == [result]
+  }
+
   @draw_batch(1, random_bytes)[0]
 }
 

@@ -5,7 +5,7 @@
 
 import big { Nat }
 import ./core/sampling { attempt_size, candidate }
-import ./randomstrings { Generator }
+import ./randomstrings { Campaign, Generator }
 
 pub data Outage { reason: Int }
 
@@ -132,4 +132,53 @@ pub fn string_from_source(generator: Generator) -> Text {
   claim if fails { sampling.below failed _ }
 
   generator.draw(size => Source.bytes(size))
+}
+
+// A campaign's batch uses the source as a generator's does, to pick among the strings that remain.
+pub fn top_up_from_source(edit campaign: Campaign, count: Size) -> List<Text> {
+  spec remaining = (old campaign).count()
+
+  claim if count > remaining { fails and Source.bytes never called }
+  claim before Source.bytes(size) {
+    size == attempt_size(left_of(remaining)) and has_only_missed(left_of(remaining))
+  }
+
+  claim before sampling.Deck.swap_remove(_, pick) {
+    left = left_of(remaining)
+    left == 1
+      or last Source.bytes(_) returned bytes
+        and bytes.size == attempt_size(left)
+        and pick.value() == candidate(left, bytes)
+  }
+
+  claim before sampling.Deck.swap_remove(_, _) {
+    left_of(remaining) == 1
+      or after sampling.Deck.swap_remove(_, _) returned _ { Source.bytes called }
+  }
+
+  campaign.draw_batch(count, size => Source.bytes(size))
+}
+
+// If the source fails, it isn't asked again, and its own failure reaches the caller.
+pub fn top_up_from_failing_source(edit campaign: Campaign, count: Size) -> List<Text> {
+  claim before Source.bytes(_) { Source.bytes never failed }
+  claim if succeeds { Source.bytes never failed }
+  claim if fails {
+    every Source.bytes(_) failed outage { fails Outage { reason } and reason == outage.reason }
+  }
+
+  claim if fails and count <= (old campaign).count() { sampling.below failed _ }
+
+  campaign.draw_batch(count, size => Source.bytes(size))
+}
+
+// How many of the `remaining` strings a campaign's batch has yet to pick from.
+spec fn left_of(remaining: Int) -> Int { remaining - sampling.Deck.swap_remove.calls.size }
+
+pub fn one_more_from_source(edit campaign: Campaign) -> Text {
+  claim if (old campaign).count() == 0 { fails and Source.bytes never called }
+  claim before Source.bytes(_) { Source.bytes never failed }
+  claim every Source.bytes(_) failed outage { fails Outage { reason } and reason == outage.reason }
+
+  campaign.draw(size => Source.bytes(size))
 }
