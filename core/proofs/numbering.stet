@@ -65,6 +65,7 @@ proof fn valid_spellings_are_readings(generator: Generator, text: Str) {
 // A text has only one reading, so it's valid exactly when that reading's labels make a walk.
 proof fn reading_decides_text(generator: Generator, reading: [Text], text: Str) {
   require generator.reader.is_reading(reading, text, generator.walks.length)
+  require reading.size <= Size.max_items()
 
   spec walk = core_walks.steps_for(generator.walks.nodes, generator.alphabet.labels_for(reading))
   spec number = generator.walks.number_of(walk)
@@ -81,7 +82,9 @@ proof fn reading_decides_text(generator: Generator, reading: [Text], text: Str) 
     core_walks.every_walk_has_a_number(walks, walk)
     number_picks_one_walk(walks, number, walk)
     every_number_has_a_valid_string(generator, number)
-    prove is_valid_spelling(rules, reading, text)
+
+    // Without this, an importer's prover may miss it.
+    valid_spelling_is_allowed(generator, reading, text)
   }
 
   valid_spellings_are_readings(generator, text)
@@ -93,6 +96,12 @@ proof fn reading_decides_text(generator: Generator, reading: [Text], text: Str) 
     prove symbols == reading
     valid_symbols_are_counted(walks, rules, alphabet, symbols)
   }
+}
+
+proof fn valid_spelling_is_allowed(generator: Generator, symbols: [Text], text: Str) {
+  require symbols.size <= Size.max_items(), is_valid_spelling(generator.rules(), symbols, text)
+
+  claim generator.allows(text)
 }
 
 proof fn valid_symbols_are_counted(
