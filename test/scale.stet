@@ -21,6 +21,11 @@ fn try_batch(name: Str, rules: Rules, total: Str, count: Size) {
   batch = generator.draw_batch(count, size => Random.bytes(size))
   if Set.of(batch).size != count { panic("{name}: the batch is short, or has a duplicate") }
   Console.print("{count} {name} in {Clock.monotonic() - start}")
+
+  for text in batch {
+    number = generator.number_of(text) else panic("{name}: {text} has no number")
+    if generator.string_at(number) != text { panic("{name}: {text} has the wrong number") }
+  }
 }
 
 fn main() {
