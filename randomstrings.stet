@@ -190,7 +190,6 @@ pub fn Generator.number_of(self, text: Str) -> Nat? {
     number.value() < @count() and @text_at(number.value()) == text.bytes
   }
 
-  proof valid_spellings_are_readings(self, text)
   positions = try @reader.split(text, @walks.length)
   proof reading_decides_text(self, symbols_at(@alphabet.symbols, positions), text)
   walk = try @walks.follow(@alphabet.labels(positions))

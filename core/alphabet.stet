@@ -106,8 +106,6 @@ pub fn Alphabet.labels(self, positions: [Size]) -> List<Size> {
 
   var labels = List<Size>()
   for at, position in positions {
-    invariant labels == @labels_for(symbols_at(@symbols, positions[..at]))
-
     // Two symbols trade labels, so trading again undoes it.
     labels.push(if at == 0 { position } else { @symbol_after(positions[at - 1], position) })
   }

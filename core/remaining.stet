@@ -43,7 +43,7 @@ pub fn Remaining.at(self, rank: Nat) -> Nat {
   // The number is its rank plus the count of taken ones below it, so search for that count.
   var low = 0, high = @taken_count()
   while low < high {
-    invariant 0 <= low <= high
+    // `low` doesn't skip too many, and `high` skips enough.
     invariant count_below(@taken(), rank.value() + low) >= low
     invariant count_below(@taken(), rank.value() + high + 1) <= high
 

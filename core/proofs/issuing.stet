@@ -11,11 +11,11 @@ pub proof fn no_remaining_string_is_left_out(campaign: Campaign, number: Int, ab
   claim 0 <= campaign.rank_of(number) < campaign.count()
   claim campaign.rank_of(number) < campaign.rank_of(above)
 
-  number_remains_until_issued(campaign, number)
+  // A string's rank is that of its number.
   ranks_agree(campaign, number)
-  ranks_agree(campaign, above)
-  ranks_agree(campaign, campaign.generator.count())
-  core_remaining.ranks_rise(campaign.numbers, number, above)
+
+  // Its number remains, so it counts toward every later rank.
+  number_remains_until_issued(campaign, number)
   core_remaining.ranks_rise(campaign.numbers, number, campaign.generator.count())
 }
 
@@ -95,13 +95,5 @@ proof fn taking_issues(earlier: Campaign, later: Campaign, numbers: [Nat], batch
 
   claim later.is_after(earlier, batch)
 
-  prove every number in later.numbers.taken() {
-    earlier.numbers.taken().has(number) or numbers.has(number)
-  }
-
-  prove every number in earlier.numbers.taken() { later.numbers.taken().has(number) }
   prove every number in numbers { later.numbers.taken().has(number) }
-  prove every at, text in batch {
-    later.numbers.taken().has(numbers[at]) and later.has_issued(text.bytes)
-  }
 }

@@ -86,7 +86,6 @@ proof fn reading_can_finish(reader: Reader, reading: [Text], done: Int) {
   if done < reading.size {
     reading_can_finish(reader, reading, done + 1)
     piece = reading[done].bytes + reader.separator.bytes
-    prove pieces_of(reading[..done + 1], reader.separator) == start + piece
     prove appears_at(pieces, piece, start.size)
   }
 }

@@ -71,5 +71,4 @@ proof fn gap_has_rank(remaining: Remaining, rank: Int, skipped: Int) {
 
   each_counts_once(remaining.taken(), rank + skipped)
   rank_skips_taken(remaining, remaining.total.value())
-  if rank < remaining.count() { rank_skips_taken(remaining, rank + skipped) }
 }

@@ -49,6 +49,8 @@ pub proof fn path_spells_its_symbols(
   if symbols.last() is some(last) {
     earlier = symbols[..symbols.size - 1]
     path_spells_its_symbols(walks, rules, alphabet, earlier)
+
+    // The last symbol's label leads back to it.
     alphabets.symbol_has_a_label(alphabet, rules, earlier, last)
   }
 }
