@@ -1,7 +1,9 @@
 # Notes
 
 ## Open questions
-None.
+- Do forbidden fragments apply to the prefix? It's exempt from the length, minimums, runs and repeats,
+  but fragments weren't named, and they may appear nowhere in the text. So they apply (rule 1): with
+  `BAD` forbidden, the prefix `B` is never followed by `AD`, and the prefix `BADGE-` allows nothing.
 
 ## Rules that must always hold
 1. Every string that I get meets every rule that I stated.
@@ -16,9 +18,14 @@ None.
 8. The number remaining is exact. I'm refused for too few exactly when I ask for more than that, and
    before any of my bits are used.
 9. A text has a number exactly when it's a valid string, and that number gives the same text back.
+10. Every string that I get begins with my prefix, and can be looked up just as I got it.
+11. With no prefix, the same rules and the same bytes give the same strings as before there were
+    prefixes.
 
 ## Other rules
-- A length of 0 is accepted, and allows just the empty string if no class has a minimum.
+- A length of 0 is accepted, and allows just the prefix, which may be empty, if no class has a minimum.
+- A prefix never reorders strings. If it completes a fragment in some, the rest are numbered from 0 in
+  the order that they have without it.
 - The same rules and the same bytes give the same strings.
 - If there's only one valid string, drawing it takes no bytes.
 - A draw fails with `:stuck` after 128 unusable numbers in a row, which fair bytes give less than
