@@ -135,3 +135,27 @@ test "the same rules and the same bytes give the same strings" (seed: Int) {
   expect Generator(rules).draw_batch(5, size => first.bytes(size))
     == Generator(rules).draw_batch(5, size => second.bytes(size))
 }
+
+// These were drawn before the rules had a prefix.
+test "rules without a prefix give the strings that they always have" {
+  letters = Class { symbols: characters("ABCDEFGHJKLMNPQRSTUVWXYZ"), max_run: 3 }
+  digits = Class { symbols: characters("23456789"), min_count: 2 }
+  vouchers = Rules {
+    length: 8,
+    classes: [letters, digits],
+    max_repeat: 2,
+    forbidden: ["bad", "sex", "234"],
+    ignore_case: true,
+  }
+
+  expect first_batch(vouchers) == ["3GY325WK", "LZP93SRL", "USB84LDK", "R5HL2VMM"]
+
+  words = Class { symbols: ["ox", "yak", "emu", "gnu", "elk"] }
+  expect first_batch(Rules { length: 4, classes: [words], separator: "-", forbidden: ["u-e"] })
+    == ["emu-ox-yak-yak", "ox-gnu-ox-ox", "ox-emu-yak-ox", "emu-gnu-ox-yak"]
+}
+
+fn first_batch(rules: Rules) -> List<Text> {
+  var rng = random.new(1)
+  Generator(rules).draw_batch(4, size => rng.bytes(size))
+}
