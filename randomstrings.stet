@@ -190,7 +190,8 @@ pub fn Generator.number_of(self, text: Str) -> Nat? {
     number.value() < @count() and @text_at(number.value()) == text.bytes
   }
 
-  positions = try @reader.split(text, @walks.length)
+  after_prefix = try text.strip_prefix(@checker.rules.prefix)
+  positions = try @reader.split(after_prefix, @walks.length)
   proof reading_decides_text(self, symbols_at(@alphabet.symbols, positions), text)
   walk = try @walks.follow(@alphabet.labels(positions))
   @walks.number(walk)

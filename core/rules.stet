@@ -18,6 +18,8 @@ pub data Rules {
   length: Size,
   // Every symbol of a string comes from one of these.
   classes: List<Class>,
+  // What every string begins with. It isn't made of symbols, and no separator is put after it.
+  prefix: Text = "",
   // What goes between two symbols, such as the "-" in a passphrase.
   separator: Text = "",
   // The most times in a row that any one symbol appears. With 1, neighbors always differ.

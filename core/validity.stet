@@ -5,12 +5,14 @@ part proofs/validity
 import unicode
 import ./rules { Class, Rules }
 
-// Whether `text` is made of `symbols`, and meets every rule.
+// Whether `text` is the prefix and then `symbols`, and meets every rule.
 pub spec fn is_valid_spelling(rules: Rules, symbols: [Text], text: Str) -> Bool {
   meets_rules(rules, symbols) and text.bytes == text_of(rules, symbols)
 }
 
-pub spec fn text_of(rules: Rules, symbols: [Text]) -> List<u8> { symbols.join(rules.separator) }
+pub spec fn text_of(rules: Rules, symbols: [Text]) -> List<u8> {
+  rules.prefix.bytes + symbols.join(rules.separator)
+}
 
 pub spec fn meets_rules(rules: Rules, symbols: [Text]) -> Bool {
   symbols.size == rules.length

@@ -2,12 +2,9 @@ import big { Nat }
 import random
 import randomstrings { Class, Generator, Rules, characters }
 import ./model
+import ./samples { strings_in_order }
 
-fn all_strings(generator: Generator) -> List<Text> {
-  var found = List<Text>()
-  while generator.string_at(Nat.from_u64(u64(found.size))) is some(text) { found.push(text) }
-  found.sorted()
-}
+fn all_strings(generator: Generator) -> List<Text> { strings_in_order(generator).sorted() }
 
 fn expect_model_agrees(rules: Rules) {
   valid = model.valid_strings(rules)
