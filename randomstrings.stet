@@ -9,6 +9,7 @@ import unicode
 import ./core/alphabet { Alphabet, symbols_at }
 import ./core/ambiguity
 import ./core/checker { Checker }
+import ./core/fragments
 import ./core/reader { Reader }
 import ./core/remaining as core_remaining { Remaining }
 import ./core/risk
@@ -98,6 +99,9 @@ pub fn Generator.new(rules: Rules) -> Generator fails RulesError {
 
     fail :ambiguous(text)
   }
+
+  // The graph only looks for a fragment as it adds a symbol, and a length of 0 adds none.
+  if alphabet.first_context(rules) == fragments.spoiled { fail :nothing_allowed }
 
   walks = Walks.new(states.graph(rules, alphabet), rules.length)
   prove every symbols: List<Text> {

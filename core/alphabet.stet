@@ -63,19 +63,29 @@ pub fn Alphabet.new(rules: Rules) -> Alphabet {
   Alphabet { symbols, groups, group_starts, filter }
 }
 
-// Returns the context for the symbol after one of `group`, or none if that one ends a fragment.
-pub fn Alphabet.context_after(self, context: Context, group: Group) -> Context? {
+// Returns the context for the first symbol, which is spoiled if the prefix has a fragment.
+pub fn Alphabet.first_context(self, rules: Rules) -> Context {
+  @filter.matcher.after(fragments.clear, rules.search_form(rules.prefix))
+}
+
+// Returns whether each group's symbols all have one effect on this context. The groups decide the
+// order of the strings, so they're made without the prefix, which can lead to other contexts.
+pub fn Alphabet.is_grouped_for(self, context: Context) -> Bool { @filter.met.has(context) }
+
+// Returns the context for the symbol after one with this search form, or none if that one ends a
+// fragment.
+pub fn Alphabet.context_after(self, context: Context, form: Str) -> Context? {
   claim if @is_ready() and @knows(context) {
     if result is some(next) {
       @knows(next)
-        and @admits(@meaning(context), group.sample.bytes)
-        and @meaning(next) == @past(@meaning(context), group.sample.bytes)
+        and @admits(@meaning(context), form.bytes)
+        and @meaning(next) == @past(@meaning(context), form.bytes)
     } else {
-      not @admits(@meaning(context), group.sample.bytes)
+      not @admits(@meaning(context), form.bytes)
     }
   }
 
-  @filter.after(context, group.sample)
+  @filter.after(context, form)
 }
 
 // Returns the symbols that a walk's labels stand for.
@@ -113,7 +123,8 @@ pub fn Alphabet.labels(self, positions: [Size]) -> List<Size> {
   labels
 }
 
-fn Alphabet.symbol_after(self, previous: Size, label: Size) -> Size {
+// Returns the position of the symbol that a label stands for, after the one at `previous`.
+pub fn Alphabet.symbol_after(self, previous: Size, label: Size) -> Size {
   first = @group_starts[previous]
   if label == first { previous } else if label == previous { first } else { label }
 }
@@ -144,7 +155,7 @@ type Filter {
   matcher: Matcher,
   separator: Text,
   // The contexts that the groups have been split for.
-  met: ProofOnly<List<Context>> = proof_only([]),
+  met: List<Context> = [],
 }
 
 fn Filter.new(rules: Rules) -> Filter {
@@ -217,7 +228,7 @@ fn Filter.split_groups(edit self, take unsplit: List<List<Symbol>>) -> List<List
     }
 
     groups = split
-    @met = proof_only(@met + [context])
+    @met.push(context)
   }
 
   groups

@@ -49,10 +49,9 @@ pub fn Checker.text_if_valid(self, symbols: [Text]) -> Text? {
   if @rules.max_repeat is some(limit) and has_repeat_over(limit, symbols) { return none }
 
   var text = symbols.join(@rules.separator)
-  searched = @rules.search_form(text)
-  if @fragment_sizes.any(size => @has_fragment_of_size(searched.bytes, size)) { return none }
   text.insert(0, @rules.prefix)
-  text
+  searched = @rules.search_form(text)
+  if @fragment_sizes.any(size => @has_fragment_of_size(searched.bytes, size)) { none } else { text }
 }
 
 fn fits_class(class: Class, members: Set<Text>, symbols: [Text]) -> Bool {

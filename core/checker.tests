@@ -25,3 +25,10 @@ test is_accepted {
   "a a 1 1 b 2" => false  // It ends with a fragment.
   "c c 1 1 a a" => false  // It starts with one.
 }
+
+test "the prefix is searched for fragments too" {
+  rules = Rules { length: 1, classes: [Class { symbols: ["a", "b"] }], forbidden: ["xa"] }
+  expect Checker.new(Rules { ..rules, prefix: "x" }).text_if_valid(["b"]) == "xb"
+  expect Checker.new(Rules { ..rules, prefix: "x" }).text_if_valid(["a"]) is none
+  expect Checker.new(Rules { ..rules, prefix: "xa" }).text_if_valid(["b"]) is none
+}

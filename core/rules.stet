@@ -24,7 +24,7 @@ pub data Rules {
   separator: Text = "",
   // The most times in a row that any one symbol appears. With 1, neighbors always differ.
   max_repeat: Size? = none,
-  // Fragments that appear nowhere in the finished text, even across symbols and separators.
+  // Fragments that appear nowhere in the finished text, even across prefix, symbols and separators.
   forbidden: List<Text> = [],
   // Whether a fragment is forbidden in every mix of upper and lower case. It affects nothing else.
   ignore_case: Bool = false,

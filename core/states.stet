@@ -21,7 +21,10 @@ data State {
   // None at the start, and wherever repeats can't matter.
   repeat: Repeat? = none,
   // How far the text has got into any forbidden fragment.
-  context: Context = fragments.clear,
+  context: Context,
+  // The position of the last symbol, but only in a context that the groups weren't made for. At the
+  // start it's then 0, since after that symbol no labels are traded.
+  previous: Size?,
 }
 
 // The string ends with one symbol, so many `times` in a row. It's from the group at `group_start`.
@@ -37,7 +40,7 @@ pub fn graph(rules: Rules, alphabet: Alphabet) -> List<Node> {
   claim is_graph_of(result, rules, alphabet)
 
   var search = Search { length: rules.length, most_per_symbol: most_per_symbol(rules, alphabet) }
-  search.add(State.start(rules), 0)
+  search.add(State.start(rules, alphabet), 0)
   proof alphabets.starts_clear(alphabet, rules)
 
   var at = 0
@@ -45,7 +48,12 @@ pub fn graph(rules: Rules, alphabet: Alphabet) -> List<Node> {
     invariant at == search.nodes.size or search.is_no_deeper_than(search.nodes[at].depth + 1)
     invariant every node in 0..at { search.is_expanded(node, rules, alphabet) }
 
-    edges = search.edges_from(at, rules, alphabet)
+    edges = if search.states[at].previous is none {
+      search.edges_from(at, rules, alphabet)
+    } else {
+      search.edges_by_symbol(at, rules, alphabet)
+    }
+
     search.nodes[at].edges = edges
     at += 1
   }
@@ -75,7 +83,7 @@ fn Search.edges_from(edit self, node: Size, rules: Rules, alphabet: Alphabet) ->
     prove group.start == labels_before(alphabet.groups, at)
       and group.size > 0
       and group.is_in.size == rules.classes.size
-    context = alphabet.context_after(state.context, group) else continue
+    context = alphabet.context_after(state.context, group.sample) else continue
     moves = state.moves(group)
     for position, move in moves {
       spec done = if position < 2 { moves[position].first_label } else { group.start + group.size }
@@ -101,10 +109,40 @@ fn Search.edges_from(edit self, node: Size, rules: Rules, alphabet: Alphabet) ->
   edges
 }
 
-fn State.start(rules: Rules) -> State {
+// Does the same where a fragment that began in the prefix may tell a group's symbols apart.
+fn Search.edges_by_symbol(edit self, node: Size, rules: Rules, alphabet: Alphabet) -> List<Edge> {
+  state = @states[node]
+  depth = @nodes[node].depth + 1
+  var edges = List<Edge>()
+  for group in alphabet.groups {
+    for label in group.start..group.start + group.size {
+      next = state.after_label(group, label, rules, alphabet) else continue
+      target = @node_for(next, depth) else continue
+      add_label(edit edges, label, target)
+    }
+  }
+
+  edges
+}
+
+// Widens the last edge if it can, since an edge for each word of a long list would slow every draw.
+fn add_label(edit edges: List<Edge>, label: Size, target: Size) {
+  if edges.last() is some(last)
+      and last.target == target
+      and last.first_label + last.width == label {
+    edges[edges.size - 1].width += 1
+  } else {
+    edges.push(Edge { first_label: label, width: 1, target })
+  }
+}
+
+fn State.start(rules: Rules, alphabet: Alphabet) -> State {
+  context = alphabet.first_context(rules)
   State {
     missing: rules.classes.map(class => class.min_count),
     runs: List.filled(rules.classes.size, 0),
+    context,
+    previous: if alphabet.is_grouped_for(context) { none } else { 0 },
   }
 }
 
@@ -147,6 +185,17 @@ fn State.after(self, group: Group, times: Size, context: Context, rules: Rules) 
     }
   }
 
+  next
+}
+
+// Does the same for one label of the group, by the very symbol that it stands for.
+fn State.after_label(self, group: Group, label: Size, rules: Rules, alphabet: Alphabet) -> State? {
+  position = alphabet.symbol_after(@previous else panic("the state knows its last symbol"), label)
+  context = try alphabet.context_after(@context, rules.search_form(alphabet.symbols[position]))
+  [repeating, others] = @moves(group)
+  times = if label < others.first_label { repeating.times } else { others.times }
+  var next = try @after(group, times, context, rules)
+  next.previous = if alphabet.is_grouped_for(context) { none } else { position }
   next
 }
 

@@ -24,7 +24,8 @@ fn expect_model_agrees(rules: Rules) {
 fn expect_lookups_agree(generator: Generator, rules: Rules, valid: Set<Text>) {
   for spelled in model.all_texts(rules) {
     cut = spelled.first_bytes(max(spelled.size - 1, 0))
-    for text in [spelled, "{cut}", "a{spelled}", "{spelled}-", spelled.upper_ascii()] {
+    bare = spelled.trim_prefix(rules.prefix)
+    for text in [spelled, "{cut}", "{bare}", "a{spelled}", "{spelled}-", spelled.upper_ascii()] {
       number = generator.number_of(text)
       expect (number is not none) == valid.has(text)
       if number is some(found) { expect generator.string_at(found) == text }
@@ -85,6 +86,53 @@ test "passphrases with forbidden fragments agree with the model" (seed: Int) {
   for separator in ["", "-", "A", "-a"] {
     rules = Rules { ..small_rules(edit rng, ["a", "b", "ab", "Ba", "a-b", "bb", "c"]), separator }
     expect_model_agrees(with_fragments(edit rng, rules, characters("ab-")))
+  }
+}
+
+// The strings that a prefix leaves are also in the order that they have without it.
+fn expect_prefix_agrees(plain: Rules, prefix: Str) {
+  rules = Rules { ..plain, prefix }
+  expect_model_agrees(rules)
+
+  generator = Generator(rules) catch _ { return }
+  found = strings_in_order(generator)
+  valid = Set.of(found)
+  prefixed = strings_in_order(Generator(plain)).map(text => "{prefix}{text}")
+  expect found == prefixed.filter(text => valid.has(text))
+}
+
+// Adds fragments that begin in the prefix, and go on as some string might.
+fn with_fragments_across(edit rng: random.Rng, rules: Rules, prefix: [Text]) -> Rules {
+  symbols = rules.classes.flat_map(class => class.symbols)
+  across = List.filled_by(rng.between(1, 3), _ => {
+    start = List.filled_by(rng.between(1, 4), _ => symbols[rng.below(symbols.size)])
+    rest = characters(start.join(rules.separator))
+    prefix[rng.below(prefix.size)..].join("") + rest[..rng.between(1, rest.size)].join("")
+  })
+
+  Rules { ..rules, forbidden: rules.forbidden + across }
+}
+
+test "strings with a prefix and fragments agree with the model, and keep their order" (seed: Int) {
+  set_time_limit(120s)
+
+  var rng = random.new(seed)
+  letters = characters("abÉ-#")
+  words: List<Text> = ["a", "b", "ab", "Ba", "a-b", "c"]
+  for (symbols, separator) in [(characters("aAbéÉ"), ""), (words, ""), (words, "-")] {
+    prefix = List.filled_by(rng.between(1, 3), _ => letters[rng.below(letters.size)])
+
+    // One class makes large groups, whose labels are traded after each symbol.
+    one_class = Rules {
+      length: rng.below(5),
+      classes: [Class { symbols: rng.sample(symbols, 3) }],
+      max_repeat: small_limit(edit rng),
+    }
+
+    for shape in [one_class, small_rules(edit rng, symbols)] {
+      rules = with_fragments(edit rng, Rules { ..shape, separator }, letters)
+      expect_prefix_agrees(with_fragments_across(edit rng, rules, prefix), prefix.join(""))
+    }
   }
 }
 

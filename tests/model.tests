@@ -7,7 +7,7 @@ import unicode
 // Returns the text of each valid sequence of symbols, sorted.
 pub fn valid_strings(rules: Rules) -> List<Text> {
   valid = sequences(rules).filter(symbols => is_valid(rules, symbols))
-  valid.map(symbols => symbols.join(rules.separator)).sorted()
+  valid.map(symbols => whole_text(rules, symbols)).sorted()
 }
 
 // Returns whether two sequences of symbols, valid or not, have the same text.
@@ -18,7 +18,11 @@ pub fn is_ambiguous(rules: Rules) -> Bool {
 
 // Returns the text of each sequence of symbols, valid or not.
 pub fn all_texts(rules: Rules) -> List<Text> {
-  sequences(rules).map(symbols => symbols.join(rules.separator))
+  sequences(rules).map(symbols => whole_text(rules, symbols))
+}
+
+fn whole_text(rules: Rules, symbols: [Text]) -> Text {
+  rules.prefix + symbols.join(rules.separator)
 }
 
 fn sequences(rules: Rules) -> List<List<Text>> {
@@ -39,7 +43,7 @@ pub fn is_valid(rules: Rules, symbols: [Text]) -> Bool {
     }
   }
 
-  text = symbols.join(rules.separator)
+  text = whole_text(rules, symbols)
   for fragment in rules.forbidden {
     if text.contains(fragment) { return false }
     if rules.ignore_case and unicode.upper(text).contains(unicode.upper(fragment)) { return false }

@@ -86,3 +86,34 @@ test "a text with two readings is shown without the prefix" {
   words = Class { symbols: ["car", "carpet", "pets", "s"] }
   expect Generator(Rules { length: 2, classes: [words], prefix: "Go-" }) fails :ambiguous("carpets")
 }
+
+test "a fragment can't begin in the prefix and end in the symbols" {
+  letters = Class { symbols: ["A", "D"] }
+  rules = Rules { length: 2, classes: [letters], prefix: "CLUB", forbidden: ["bad"] }
+  expect strings_in_order(Generator(rules)) == ["CLUBAA", "CLUBAD", "CLUBDD", "CLUBDA"]
+
+  generator = Generator(Rules { ..rules, ignore_case: true })
+  expect strings_in_order(generator) == ["CLUBAA", "CLUBDD", "CLUBDA"]
+  expect generator.number_of("CLUBAD") is none
+
+  campaign = Campaign(generator, ["CLUBAD", "CLUBDA"])
+  expect campaign.remaining() == nat(2) and campaign.invalid_entries() == ["CLUBAD"]
+}
+
+test "a prefix that has a fragment allows nothing, at any length" {
+  rules = Rules {
+    length: each(0..3),
+    classes: [Class { symbols: ["1", "2"] }],
+    prefix: each("BADGE-", "Sinbad"),
+    forbidden: ["bad"],
+    ignore_case: true,
+  }
+
+  expect Generator(rules) fails :nothing_allowed
+}
+
+test "a prefix that only begins a fragment allows nothing if every symbol would finish it" {
+  rules = Rules { length: 1, classes: [Class { symbols: ["D"] }], prefix: "BA", forbidden: ["BAD"] }
+  expect Generator(rules) fails :nothing_allowed
+  expect strings_in_order(Generator(Rules { ..rules, length: 0 })) == ["BA"]
+}
