@@ -23,6 +23,7 @@ fn try_batch(name: Str, rules: Rules, total: Str, count: Size) {
   Console.print("{count} {name} in {Clock.monotonic() - start}")
 
   for text in batch {
+    if not text.starts_with(rules.prefix) { panic("{name}: {text} lacks the prefix") }
     number = generator.number_of(text) else panic("{name}: {text} has no number")
     if generator.string_at(number) != text { panic("{name}: {text} has the wrong number") }
   }
@@ -42,9 +43,19 @@ fn main() {
 
   try_batch("vouchers", vouchers, "428299439235050744", 200_000)
 
+  // Some fragments begin with the end of this prefix, and of the next.
+  try_batch(
+    "spring vouchers",
+    Rules { ..vouchers, prefix: "SPRING" },
+    "424271564052230616",
+    200_000,
+  )
+
   words = Class { symbols: List.filled_by(7776, n => word(n, 5 + n % 4)) }
   phrases = Rules { length: 8, classes: [words], separator: "-", max_repeat: 1, forbidden }
   try_batch("passphrases", phrases, "4997468903778816413697628618752", 50_000)
+  mine = Rules { ..phrases, prefix: "my" }
+  try_batch("passphrases with a prefix", mine, "4735132670789990948328304214016", 50_000)
 
   pins = Rules { length: 6, classes: [Class { symbols: characters("0123456789") }], max_repeat: 1 }
   try_batch("PINs, which is all of them,", pins, "590490", 590_490)
