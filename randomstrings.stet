@@ -16,7 +16,7 @@ import ./core/risk
 import ./core/rules as core_rules
 import ./core/sampling
 import ./core/states
-import ./core/validity { is_valid_spelling, meets_rules, text_of }
+import ./core/validity { is_clean, is_valid_spelling, meets_rules, text_of }
 import ./core/walks as core_walks { Step, Walks }
 
 pub type Class = core_rules.Class
@@ -62,7 +62,7 @@ pub type Generator { alphabet: Alphabet, walks: Walks, checker: Checker, reader:
   // Rules that allow nothing never get as far as a draw.
   claim @walks.count() > 0
   // The walks are those of the rules that it was made from.
-  claim not @checker.rules.forbidden.has("")
+  claim is_clean(@checker.rules, @checker.rules.prefix.bytes)
     and states.are_walks_of(@walks, @checker.rules, @alphabet)
   claim ambiguity.is_unambiguous(@alphabet.symbols, @checker.rules.separator, @checker.rules.length)
   claim @reader.symbols == @alphabet.symbols and @reader.separator == @checker.rules.separator
@@ -101,7 +101,13 @@ pub fn Generator.new(rules: Rules) -> Generator fails RulesError {
   }
 
   // The graph only looks for a fragment as it adds a symbol, and a length of 0 adds none.
-  if alphabet.first_context(rules) == fragments.spoiled { fail :nothing_allowed }
+  if alphabet.first_context(rules) == fragments.spoiled {
+    prove every symbols: List<Text> { not meets_rules(rules, symbols) } by {
+      validity.readings_agree(rules, symbols)
+    }
+
+    fail :nothing_allowed
+  }
 
   walks = Walks.new(states.graph(rules, alphabet), rules.length)
   prove every symbols: List<Text> {
@@ -195,8 +201,9 @@ pub fn Generator.number_of(self, text: Str) -> Nat? {
   }
 
   after_prefix = try text.strip_prefix(@checker.rules.prefix)
+  proof valid_spellings_are_readings(self, text, after_prefix)
   positions = try @reader.split(after_prefix, @walks.length)
-  proof reading_decides_text(self, symbols_at(@alphabet.symbols, positions), text)
+  proof reading_decides_text(self, symbols_at(@alphabet.symbols, positions), text, after_prefix)
   walk = try @walks.follow(@alphabet.labels(positions))
   @walks.number(walk)
 }

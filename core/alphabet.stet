@@ -7,7 +7,7 @@ part proofs/alphabet
 
 import ./fragments { Context, Matcher, extended }
 import ./rules { Rules }
-import ./validity { is_clean, is_good_start }
+import ./validity { is_clean, is_good_start, text_of }
 
 // The symbols with the `size` labels from `start` on. `is_in` has an item for each class. `sample`
 // is the search form of one of them, and any other would do as well.
@@ -65,12 +65,22 @@ pub fn Alphabet.new(rules: Rules) -> Alphabet {
 
 // Returns the context for the first symbol, which is spoiled if the prefix has a fragment.
 pub fn Alphabet.first_context(self, rules: Rules) -> Context {
+  proved require @fits(rules)
+
+  claim @knows(result) and @meaning(result) == @ending_of(rules, [])
+  claim (result == fragments.spoiled) == not is_clean(rules, rules.prefix.bytes)
+
+  proof fragments.starts_clear(@filter.matcher)
   @filter.matcher.after(fragments.clear, rules.search_form(rules.prefix))
 }
 
 // Returns whether each group's symbols all have one effect on this context. The groups decide the
 // order of the strings, so they're made without the prefix, which can lead to other contexts.
-pub fn Alphabet.is_grouped_for(self, context: Context) -> Bool { @filter.met.has(context) }
+pub fn Alphabet.is_grouped_for(self, context: Context) -> Bool {
+  claim if result { @has_met(@meaning(context)) }
+
+  @filter.met.has(context)
+}
 
 // Returns the context for the symbol after one with this search form, or none if that one ends a
 // fragment.
@@ -125,6 +135,8 @@ pub fn Alphabet.labels(self, positions: [Size]) -> List<Size> {
 
 // Returns the position of the symbol that a label stands for, after the one at `previous`.
 pub fn Alphabet.symbol_after(self, previous: Size, label: Size) -> Size {
+  claim result == @traded(previous, label)
+
   first = @group_starts[previous]
   if label == first { previous } else if label == previous { first } else { label }
 }
@@ -227,6 +239,7 @@ fn Filter.split_groups(edit self, take unsplit: List<List<Symbol>>) -> List<List
       }
     }
 
+    proof parts_stay_split(self, split, groups, was_seen, seen)
     groups = split
     @met.push(context)
   }
@@ -275,6 +288,9 @@ pub spec fn Alphabet.knows(self, context: Int) -> Bool { @filter.matcher.knows(c
 
 pub spec fn Alphabet.meaning(self, context: Int) -> List<u8>? { @filter.matcher.meaning(context) }
 
+// Whether the groups have been split for this ending.
+pub spec fn Alphabet.has_met(self, ending: List<u8>?) -> Bool { @filter.has_met(ending) }
+
 // Whether a symbol with this search form can come next, without ending a fragment.
 pub spec fn Alphabet.admits(self, ending: List<u8>?, form: [u8]) -> Bool {
   @filter.admits(ending, form)
@@ -287,7 +303,7 @@ pub spec fn Alphabet.past(self, ending: List<u8>?, form: [u8]) -> List<u8>? {
 
 // The ending of the text so far, with the separator that would come before another symbol.
 pub spec fn Alphabet.ending_of(self, rules: Rules, symbols: [Text]) -> List<u8>? {
-  fragments.summary(@filter.matcher.fragments, rules.form_of(padded(symbols, rules.separator)))
+  fragments.summary(@filter.matcher.fragments, rules.form_of(padded(rules, symbols)))
 }
 
 // What labels stand for.
@@ -326,6 +342,17 @@ pub spec fn Alphabet.group_start_of(self, symbol: Text) -> Int {
 }
 
 spec fn Alphabet.position_of(self, symbol: Text) -> Int { @symbols.find(symbol) else 0 }
+
+// The position of the last symbol, or 0 if there's none.
+pub spec fn Alphabet.last_position(self, symbols: [Text]) -> Int {
+  if symbols.last() is some(last) { @position_of(last) } else { 0 }
+}
+
+// The position of the symbol that a label stands for, after the one at `previous`.
+pub spec fn Alphabet.traded(self, previous: Int, label: Int) -> Int {
+  first = @group_starts.get(previous) else 0
+  if label == first { previous } else if label == previous { first } else { label }
+}
 
 // The last symbol trades places with the first of its group.
 spec fn Alphabet.swapped(self, earlier: [Text], position: Int) -> Int {

@@ -41,7 +41,6 @@ pub fn graph(rules: Rules, alphabet: Alphabet) -> List<Node> {
 
   var search = Search { length: rules.length, most_per_symbol: most_per_symbol(rules, alphabet) }
   search.add(State.start(rules, alphabet), 0)
-  proof alphabets.starts_clear(alphabet, rules)
 
   var at = 0
   while at < search.nodes.size and search.nodes[at].depth < rules.length {
@@ -67,6 +66,7 @@ fn Search.edges_from(edit self, node: Size, rules: Rules, alphabet: Alphabet) ->
   proved require node < @nodes.size,
     @nodes[node].depth < @length,
     @is_no_deeper_than(@nodes[node].depth + 1)
+  proved require @states[node].previous is none
 
   claim @has_grown_from(old self) and (old @nodes).is_prefix_of(@nodes)
   claim @is_in_order(rules, alphabet) and @is_no_deeper_than(@nodes[node].depth + 1)
@@ -111,13 +111,36 @@ fn Search.edges_from(edit self, node: Size, rules: Rules, alphabet: Alphabet) ->
 
 // Does the same where a fragment that began in the prefix may tell a group's symbols apart.
 fn Search.edges_by_symbol(edit self, node: Size, rules: Rules, alphabet: Alphabet) -> List<Edge> {
+  proved require alphabet.fits(rules), alphabet.is_ready(), @is_in_order(rules, alphabet)
+  proved require node < @nodes.size,
+    @nodes[node].depth < @length,
+    @is_no_deeper_than(@nodes[node].depth + 1)
+
+  claim @has_grown_from(old self) and (old @nodes).is_prefix_of(@nodes)
+  claim @is_in_order(rules, alphabet) and @is_no_deeper_than(@nodes[node].depth + 1)
+  claim @fits_edges(node, result, alphabet.symbols.size, rules, alphabet)
+
   state = @states[node]
   depth = @nodes[node].depth + 1
   var edges = List<Edge>()
-  for group in alphabet.groups {
+  for at, group in alphabet.groups {
+    invariant @has_grown_from(old self) and (old @nodes).is_prefix_of(@nodes)
+    invariant @is_in_order(rules, alphabet) and @is_no_deeper_than(depth)
+    invariant @fits_edges(node, edges, labels_before(alphabet.groups, at), rules, alphabet)
+
+    prove group.start == labels_before(alphabet.groups, at)
+      and group.is_in.size == rules.classes.size
     for label in group.start..group.start + group.size {
+      invariant @has_grown_from(old self) and (old @nodes).is_prefix_of(@nodes)
+      invariant @is_in_order(rules, alphabet) and @is_no_deeper_than(depth)
+      invariant @fits_edges(node, edges, label, rules, alphabet)
+
       next = state.after_label(group, label, rules, alphabet) else continue
-      target = @node_for(next, depth) else continue
+      prove state.leads_to(next, label, rules, alphabet)
+      spec before = self
+      found = @node_for(next, depth)
+      proof edges_still_fit(before, self, node, edges, label, rules, alphabet)
+      target = found else continue
       add_label(edit edges, label, target)
     }
   }
@@ -137,6 +160,8 @@ fn add_label(edit edges: List<Edge>, label: Size, target: Size) {
 }
 
 fn State.start(rules: Rules, alphabet: Alphabet) -> State {
+  proved require alphabet.fits(rules)
+
   context = alphabet.first_context(rules)
   State {
     missing: rules.classes.map(class => class.min_count),
@@ -163,7 +188,7 @@ fn State.after(self, group: Group, times: Size, context: Context, rules: Rules) 
 
   claim (result is none) == @breaks_limit(group, times, rules)
   claim if result is some(next) {
-    next.context == context and @is_before(next, group, times, rules)
+    next.context == context and next.previous == @previous and @is_before(next, group, times, rules)
   }
 
   var next = State { ..self, context }
@@ -190,6 +215,14 @@ fn State.after(self, group: Group, times: Size, context: Context, rules: Rules) 
 
 // Does the same for one label of the group, by the very symbol that it stands for.
 fn State.after_label(self, group: Group, label: Size, rules: Rules, alphabet: Alphabet) -> State? {
+  proved require @is_shaped(rules), group.is_in.size == rules.classes.size, group.has(label)
+  proved require alphabet.is_ready(), alphabet.knows(@context)
+
+  claim (result is not none) == @admits(group, label, rules, alphabet)
+  claim if result is some(next) {
+    alphabet.knows(next.context) and @steps_to(next, group, label, rules, alphabet)
+  }
+
   position = alphabet.symbol_after(@previous else panic("the state knows its last symbol"), label)
   context = try alphabet.context_after(@context, rules.search_form(alphabet.symbols[position]))
   [repeating, others] = @moves(group)

@@ -183,6 +183,23 @@ spec fn Filter.is_split_for(self, group: [Symbol], context: Int, seen: Set<Conte
     }
 }
 
+proof fn parts_stay_split(
+  filter: Filter,
+  parts: [List<Symbol>],
+  groups: [List<Symbol>],
+  was_seen: Set<Context>,
+  seen: Set<Context>,
+) {
+  require refines(parts, groups), every context in was_seen { seen.has(context) }
+  require every group in groups {
+    every done in filter.met { filter.is_split_for(group, done, was_seen) }
+  }
+
+  claim every part in parts {
+    every done in filter.met { filter.is_split_for(part, done, seen) }
+  }
+}
+
 // Contexts are only added, and each new one waits its turn.
 spec fn is_search_step(
   was_seen: Set<Context>,
@@ -269,7 +286,8 @@ pub proof fn symbol_has_a_label(alphabet: Alphabet, rules: Rules, earlier: [Text
   }
 }
 
-// A label's group tells all that the rules need to know about its symbol.
+// A label's group tells all that the rules need to know about its symbol, at an ending that the
+// groups were split for. At any other, the last symbol's position tells which symbol it is.
 pub proof fn group_speaks_for(
   alphabet: Alphabet,
   rules: Rules,
@@ -283,6 +301,8 @@ pub proof fn group_speaks_for(
     group.has(label)
 
   spec symbol = alphabet.symbol_for(earlier, label)
+  spec position = alphabet.last_position(earlier + [symbol])
+  spec form = rules.form_of(symbol.bytes)
   spec ending = alphabet.ending_of(rules, earlier)
 
   claim rules.lists(symbol) and are_memberships(rules, symbol, group.is_in)
@@ -292,63 +312,51 @@ pub proof fn group_speaks_for(
       and alphabet.group_start_of(last) == group.start
       and label == group.start)
 
-  claim alphabet.admits(ending, group.sample.bytes)
-    == is_clean(rules, (earlier + [symbol]).join(rules.separator))
-  claim if alphabet.admits(ending, group.sample.bytes) {
-    alphabet.past(ending, group.sample.bytes) == alphabet.ending_of(rules, earlier + [symbol])
+  claim if alphabet.has_met(ending) {
+    alphabet.admits(ending, group.sample.bytes) == alphabet.admits(ending, form)
   }
+
+  claim if alphabet.has_met(ending) and alphabet.admits(ending, form) {
+    alphabet.past(ending, group.sample.bytes) == alphabet.past(ending, form)
+      and alphabet.has_met(alphabet.past(ending, form))
+  }
+
+  claim alphabet.traded(alphabet.last_position(earlier), label) == position
+  claim alphabet.symbols.get(position) == symbol
 
   if earlier.last() is some(last) {
     label_has_a_group(alphabet, rules, alphabet.position_of(last))
+  } else {
+    label_has_a_group(alphabet, rules, 0)
   }
 
-  position = alphabet.swapped(earlier, label)
-  prove group.has(position) and alphabet.symbols.get(position) == symbol
-  prove alphabet.position_of(symbol) == position
-  ending_is_met(alphabet, rules, earlier)
-  ending_grows(alphabet, rules, earlier, symbol)
+  swapped = alphabet.swapped(earlier, label)
+  prove group.has(swapped) and alphabet.symbols.get(swapped) == symbol
+  prove alphabet.position_of(symbol) == swapped
 }
 
-pub proof fn starts_clear(alphabet: Alphabet, rules: Rules) {
-  require alphabet.fits(rules)
-
-  claim alphabet.is_ready() and alphabet.knows(fragments.clear)
-  claim alphabet.meaning(fragments.clear) == alphabet.ending_of(rules, [])
-  claim alphabet.ending_of(rules, []) == some([])
-
-  fragments.starts_clear(alphabet.filter.matcher)
-}
-
-// The groups have been split for every ending that a good start can have.
-proof fn ending_is_met(alphabet: Alphabet, rules: Rules, symbols: [Text]) {
-  require alphabet.fits(rules), is_good_start(rules, symbols)
-
-  claim alphabet.filter.has_met(alphabet.ending_of(rules, symbols))
-
-  if symbols.last() is some(last) {
-    earlier = symbols[..symbols.size - 1]
-    ending_is_met(alphabet, rules, earlier)
-    ending_grows(alphabet, rules, earlier, last)
-    prove alphabet.symbols.get(alphabet.position_of(last)) == last
-    label_has_a_group(alphabet, rules, alphabet.position_of(last))
+spec fn padded(rules: Rules, symbols: [Text]) -> List<u8> {
+  if symbols.size == 0 {
+    rules.prefix.bytes
+  } else {
+    text_of(rules, symbols) + rules.separator.bytes
   }
 }
 
-spec fn padded(symbols: [Text], separator: Str) -> List<u8> {
-  if symbols.size == 0 { [] } else { symbols.join(separator) + separator.bytes }
-}
-
-proof fn ending_grows(alphabet: Alphabet, rules: Rules, earlier: [Text], symbol: Text) {
+pub proof fn ending_grows(alphabet: Alphabet, rules: Rules, earlier: [Text], symbol: Text) {
   require alphabet.filter.is_for(rules)
 
   spec ending = alphabet.ending_of(rules, earlier)
   spec form = rules.form_of(symbol.bytes)
 
-  claim alphabet.admits(ending, form) == is_clean(rules, (earlier + [symbol]).join(rules.separator))
+  claim alphabet.admits(ending, form) == is_clean(rules, text_of(rules, earlier + [symbol]))
   claim alphabet.past(ending, form) == alphabet.ending_of(rules, earlier + [symbol])
 
-  start = padded(earlier, rules.separator)
-  text = (earlier + [symbol]).join(rules.separator)
+  start = padded(rules, earlier)
+  text = text_of(rules, earlier + [symbol])
+  validity.text_is_utf8(rules, earlier)
+  validity.form_in_pieces(rules, text_of(rules, earlier), rules.separator.bytes)
+  prove text == start + symbol.bytes
   validity.form_in_pieces(rules, start, symbol.bytes)
   validity.form_in_pieces(rules, text, rules.separator.bytes)
   forbidden = alphabet.filter.matcher.fragments

@@ -54,17 +54,35 @@ pub proof fn no_string_has_two_numbers(generator: Generator, a: Int, b: Int) {
   )
 }
 
-proof fn valid_spellings_are_readings(generator: Generator, text: Str) {
+// Every call that returns a string claims that it's allowed, so this covers them all.
+pub proof fn every_string_has_the_prefix_and_a_number(generator: Generator, text: Str) {
+  require generator.allows(text)
+
+  claim text.starts_with(generator.rules().prefix)
+  claim if generator.number_of(text) returns number { number is not none }
+}
+
+// No string shows a forbidden fragment, whether in its prefix, in its symbols or where they meet.
+pub proof fn no_string_shows_a_fragment(generator: Generator, text: Str) {
+  require generator.allows(text)
+
+  claim is_clean(generator.rules(), text.bytes)
+}
+
+proof fn valid_spellings_are_readings(generator: Generator, text: Str, after_prefix: Str) {
+  require text.bytes == generator.rules().prefix.bytes + after_prefix.bytes
+
   claim every symbols: List<Text> {
     if is_valid_spelling(generator.rules(), symbols, text) {
-      generator.reader.is_reading(symbols, text, generator.walks.length)
+      generator.reader.is_reading(symbols, after_prefix, generator.walks.length)
     }
   }
 }
 
 // A text has only one reading, so it's valid exactly when that reading's labels make a walk.
-proof fn reading_decides_text(generator: Generator, reading: [Text], text: Str) {
-  require generator.reader.is_reading(reading, text, generator.walks.length)
+proof fn reading_decides_text(generator: Generator, reading: [Text], text: Str, after_prefix: Str) {
+  require text.bytes == generator.rules().prefix.bytes + after_prefix.bytes
+  require generator.reader.is_reading(reading, after_prefix, generator.walks.length)
   require reading.size <= Size.max_items()
 
   spec walk = core_walks.steps_for(generator.walks.nodes, generator.alphabet.labels_for(reading))
@@ -87,7 +105,7 @@ proof fn reading_decides_text(generator: Generator, reading: [Text], text: Str) 
     valid_spelling_is_allowed(generator, reading, text)
   }
 
-  valid_spellings_are_readings(generator, text)
+  valid_spellings_are_readings(generator, text, after_prefix)
   prove every symbols: List<Text> {
     if is_valid_spelling(rules, symbols, text) { walks.is_walk(walk) }
   } by {
@@ -110,9 +128,7 @@ proof fn valid_symbols_are_counted(
   alphabet: Alphabet,
   symbols: [Text],
 ) {
-  require not rules.forbidden.has(""),
-    states.are_walks_of(walks, rules, alphabet),
-    meets_rules(rules, symbols)
+  require states.are_walks_of(walks, rules, alphabet), meets_rules(rules, symbols)
 
   spec walk = states.path_for(walks, alphabet, symbols)
 

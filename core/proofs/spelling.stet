@@ -116,7 +116,7 @@ spec fn State.describes(self, symbols: [Text], rules: Rules, alphabet: Alphabet)
     } else {
       @repeat is none
     })
-    and alphabet.meaning(@context) == alphabet.ending_of(rules, symbols)
+    and @has_context_of(symbols, rules, alphabet)
 }
 
 proof fn path_is_described(
@@ -149,8 +149,6 @@ proof fn path_is_described(
     follow_label(search.states[node], search.states[end], earlier, label, rules, alphabet)
     alphabets.label_names_a_symbol(alphabet, rules, earlier, label)
     prove step_for(edges, label) == step
-  } else {
-    alphabets.starts_clear(alphabet, rules)
   }
 }
 
@@ -245,13 +243,12 @@ proof fn follow_label(
   }
 
   prove symbols[..symbols.size - 1] == earlier
+  alphabets.ending_grows(alphabet, rules, earlier, alphabet.symbol_for(earlier, label))
   prove every group in alphabet.groups {
     if group.has(label) {
       state.admits(group, label, rules, alphabet) == is_good_start(rules, symbols)
         and (not state.admits(group, label, rules, alphabet)
-          or not state.is_before(next, group, state.times_after(group, label), rules)
-          or alphabet.meaning(next.context)
-            != alphabet.past(alphabet.meaning(state.context), group.sample.bytes)
+          or not state.steps_to(next, group, label, rules, alphabet)
           or next.describes(symbols, rules, alphabet))
     }
   } by {

@@ -52,18 +52,51 @@ spec fn State.has_class_after(self, next: State, group: Group, at: Int, rules: R
   next_missing == max(missing - 1, 0) and next_run == run + Int(run_limit(rules, at) is not none)
 }
 
+// The search form of the label's symbol, or of one that has the same effect.
+spec fn State.form_for(
+  self,
+  group: Group,
+  label: Int,
+  rules: Rules,
+  alphabet: Alphabet,
+) -> List<u8> {
+  previous = @previous else return group.sample.bytes
+  symbol = alphabet.symbols.get(alphabet.traded(previous, label)) else return []
+  rules.form_of(symbol.bytes)
+}
+
+// Whether `next` remembers the label's symbol, unless the groups can take over.
+spec fn State.has_previous_after(self, next: State, label: Int, alphabet: Alphabet) -> Bool {
+  previous = @previous else return next.previous is none
+  position = next.previous else return alphabet.has_met(alphabet.meaning(next.context))
+  position == alphabet.traded(previous, label)
+}
+
 spec fn State.admits(self, group: Group, label: Int, rules: Rules, alphabet: Alphabet) -> Bool {
-  alphabet.admits(alphabet.meaning(@context), group.sample.bytes)
+  alphabet.admits(alphabet.meaning(@context), @form_for(group, label, rules, alphabet))
     and not @breaks_limit(group, @times_after(group, label), rules)
+}
+
+// Whether `next` is the state after a label of the group.
+spec fn State.steps_to(
+  self,
+  next: State,
+  group: Group,
+  label: Int,
+  rules: Rules,
+  alphabet: Alphabet,
+) -> Bool {
+  @is_before(next, group, @times_after(group, label), rules)
+    and alphabet.meaning(next.context)
+      == alphabet.past(alphabet.meaning(@context), @form_for(group, label, rules, alphabet))
+    and @has_previous_after(next, label, alphabet)
 }
 
 spec fn State.leads_to(self, next: State, label: Int, rules: Rules, alphabet: Alphabet) -> Bool {
   any group in alphabet.groups {
     group.has(label)
       and @admits(group, label, rules, alphabet)
-      and @is_before(next, group, @times_after(group, label), rules)
-      and alphabet.meaning(next.context)
-        == alphabet.past(alphabet.meaning(@context), group.sample.bytes)
+      and @steps_to(next, group, label, rules, alphabet)
   }
 }
 
@@ -103,13 +136,24 @@ spec fn Search.is_in_order(self, rules: Rules, alphabet: Alphabet) -> Bool {
     and (every state in @states { state.is_shaped(rules) and alphabet.knows(state.context) })
     and @nodes.size > 0
     and @nodes[0].depth == 0
-    and @states[0].is_start(rules)
+    and @states[0].is_start(rules, alphabet)
 }
 
-spec fn State.is_start(self, rules: Rules) -> Bool {
-  @repeat is none and @context == fragments.clear and every at, class in rules.classes {
+spec fn State.is_start(self, rules: Rules, alphabet: Alphabet) -> Bool {
+  @repeat is none and @has_context_of([], rules, alphabet) and every at, class in rules.classes {
     @missing.get(at) == class.min_count and @runs.get(at) == 0
   }
+}
+
+// Whether the context is that of `symbols`, and the last one is remembered if the groups won't do.
+spec fn State.has_context_of(self, symbols: [Text], rules: Rules, alphabet: Alphabet) -> Bool {
+  ending = alphabet.ending_of(rules, symbols)
+  alphabet.meaning(@context) == ending
+    and if @previous is some(previous) {
+      previous == alphabet.last_position(symbols)
+    } else {
+      alphabet.has_met(ending)
+    }
 }
 
 spec fn Search.is_no_deeper_than(self, depth: Int) -> Bool {

@@ -14,7 +14,7 @@ pub spec fn is_good_start(rules: Rules, symbols: [Text]) -> Bool {
 pub spec fn ends_well(rules: Rules, symbols: [Text]) -> Bool {
   (every class in rules.classes { is_within(run_size(class, symbols), class.max_run) })
     and is_within(repeat_size(symbols), rules.max_repeat)
-    and is_clean(rules, symbols.join(rules.separator))
+    and is_clean(rules, text_of(rules, symbols))
 }
 
 pub spec fn is_within(size: Int, limit: Size?) -> Bool { size <= (limit else size) }
@@ -47,7 +47,7 @@ pub spec fn shortfall(class: Class, symbols: [Text]) -> Int {
   max(class.min_count - symbols.count(symbol => class.symbols.has(symbol)), 0)
 }
 
-// Whether the symbols are a whole string that meets the rules.
+// Whether the symbols make a whole string that meets the rules, given a prefix without a fragment.
 pub spec fn is_valid(rules: Rules, symbols: [Text]) -> Bool {
   symbols.size == rules.length
     and is_good_start(rules, symbols)
@@ -55,9 +55,8 @@ pub spec fn is_valid(rules: Rules, symbols: [Text]) -> Bool {
 }
 
 pub proof fn readings_agree(rules: Rules, symbols: [Text]) {
-  require not rules.forbidden.has("")
-
-  claim meets_rules(rules, symbols) == is_valid(rules, symbols)
+  claim meets_rules(rules, symbols)
+    == (is_clean(rules, rules.prefix.bytes) and is_valid(rules, symbols))
 
   good_start_keeps_limits(rules, symbols)
 }
@@ -81,13 +80,11 @@ spec fn has_no_repeat_over(most: Size?, symbols: [Text]) -> Bool {
 }
 
 proof fn good_start_keeps_limits(rules: Rules, symbols: [Text]) {
-  require every fragment in rules.forbidden { rules.form_of(fragment.bytes).size > 0 }
-
-  claim is_good_start(rules, symbols)
+  claim (is_clean(rules, rules.prefix.bytes) and is_good_start(rules, symbols))
     == ((every symbol in symbols { rules.lists(symbol) })
       and (every class in rules.classes { has_no_run_over(class, symbols) })
       and has_no_repeat_over(rules.max_repeat, symbols)
-      and is_clean(rules, symbols.join(rules.separator)))
+      and is_clean(rules, text_of(rules, symbols)))
 
   if symbols.last() is some(last) {
     earlier = symbols[..symbols.size - 1]
@@ -101,7 +98,10 @@ proof fn good_start_keeps_limits(rules: Rules, symbols: [Text]) {
 
     repeats_grow_at_end(rules.max_repeat, symbols)
     if earlier.size > 0 {
-      start_is_clean(rules, earlier.join(rules.separator), rules.separator.bytes + last.bytes)
+      text_is_utf8(rules, earlier)
+      start_is_clean(rules, text_of(rules, earlier), rules.separator.bytes + last.bytes)
+    } else {
+      start_is_clean(rules, rules.prefix.bytes, last.bytes)
     }
   }
 }
@@ -145,6 +145,12 @@ proof fn repeat_size_is_longest(symbols: [Text], size: Int) {
   if size > 1 and symbols.size > 0 {
     repeat_size_is_longest(symbols[..symbols.size - 1], size - 1)
   }
+}
+
+pub proof fn text_is_utf8(rules: Rules, symbols: [Text]) {
+  claim is_utf8(text_of(rules, symbols))
+
+  form_in_pieces(rules, rules.prefix.bytes, symbols.join(rules.separator))
 }
 
 // A text can be converted to its search form in pieces.
