@@ -15,6 +15,7 @@ fn main() {
       Class { symbols: characters("ABCDEFGHJKLMNPQRSTUVWXYZ"), max_run: 3 },
       Class { symbols: characters("23456789"), min_count: 2 },
     ],
+    prefix: "SPRING-",
     max_repeat: 2,
     forbidden: ["bad", "sex", "234"],
     ignore_case: true,
@@ -29,7 +30,7 @@ fn main() {
   for entry in campaign.invalid_entries() { Console.print("not a voucher: {entry}") }
   issued += campaign.draw_batch(3, size => Random.bytes(size))
   Console.print("{campaign.remaining()}")  // 401867124080
-  for code in issued { Console.print(code) }
+  for code in issued { Console.print(code) }  // such as SPRING-7K2M9PQ4
 
   // A real passphrase needs a list of thousands.
   words = Class { symbols: ["acorn", "badger", "cedar", "dune"] }
@@ -48,9 +49,18 @@ fn main() {
 | A class's `min_count` | The fewest of its symbols in a string. |
 | A class's `max_run` | The most of its symbols in a row. With 0 they never appear, which is a way to drop look-alikes. |
 | `max_repeat` | The most times in a row that any one symbol appears. |
+| `prefix` | What every string begins with, exactly as you wrote it, with no separator after it. It's empty unless you give one. It isn't made of symbols, so it needn't be in any class, and doesn't count toward the length, a minimum, a run or a repeat. |
 | `separator` | What goes between symbols. It doesn't count toward the length, or break a run. |
-| `forbidden` | Fragments that appear nowhere in the text, even inside a word or across a separator. |
+| `forbidden` | Fragments that appear nowhere in the text, even inside a word or the prefix, or across a separator or the prefix's end. |
 | `ignore_case` | Forbids those fragments in any case, letter for letter, so ß doesn't match SS. Without it, they have to match exactly. |
+
+Every call gives and takes the whole text, with its prefix, and so does a campaign. The prefix has to
+match byte for byte, even with `ignore_case`. Only a refusal for spelling a text in two ways shows
+that text without it.
+
+**Forbidden fragments apply to the prefix too.** With `BAD` forbidden, the prefix `CLUB` is never
+followed by `AD`, and rules with the prefix `BADGE-` are refused as allowing nothing. The strings
+that are left are numbered from 0, in the order that they have without a prefix.
 
 ## Calls
 | Call | What it returns |
@@ -127,6 +137,8 @@ its number. [core/validity.stet](core/validity.stet) says what "meets the rules"
   are out of range.
 - **Your source's own failure reaches you** from a draw or a batch, and it isn't called again.
 - **A text has a number exactly when it's a valid string,** and that number gives the same text back.
+- **Every string begins with your prefix,** has a number just as you got it, and has no forbidden
+  fragment anywhere in its whole text.
 - **A campaign never repeats a string.** It starts with just the valid texts that you listed as issued.
   It draws different valid strings that aren't issued, and then just those are added. A request that
   fails changes nothing ([campaign.stet](campaign.stet)).
@@ -151,6 +163,7 @@ its number. [core/validity.stet](core/validity.stet) says what "meets the rules"
 - That calls return. Small rules are compared with a model that tries every sequence, longer ones are
   drawn from, and a script runs rules of real size against known totals.
 - That `ignore_case` and `characters` treat Unicode as you'd expect, on a few examples.
+- That a prefix keeps the order of the strings, and that rules without one draw what they always have.
 - That a restarted campaign draws what the old one would have, and the list of invalid entries.
 - When a campaign blames your source.
 - Every other risk of a collision, against the plain product and a calculation to 400 digits.
