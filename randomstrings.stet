@@ -201,7 +201,6 @@ pub fn Generator.number_of(self, text: Str) -> Nat? {
   }
 
   after_prefix = try text.strip_prefix(@checker.rules.prefix)
-  proof valid_spellings_are_readings(self, text, after_prefix)
   positions = try @reader.split(after_prefix, @walks.length)
   proof reading_decides_text(self, symbols_at(@alphabet.symbols, positions), text, after_prefix)
   walk = try @walks.follow(@alphabet.labels(positions))

@@ -70,7 +70,6 @@ pub fn Alphabet.first_context(self, rules: Rules) -> Context {
   claim @knows(result) and @meaning(result) == @ending_of(rules, [])
   claim (result == fragments.spoiled) == not is_clean(rules, rules.prefix.bytes)
 
-  proof fragments.starts_clear(@filter.matcher)
   @filter.matcher.after(fragments.clear, rules.search_form(rules.prefix))
 }
 

@@ -109,7 +109,8 @@ fn Search.edges_from(edit self, node: Size, rules: Rules, alphabet: Alphabet) ->
   edges
 }
 
-// Does the same where a fragment that began in the prefix may tell a group's symbols apart.
+// Does what `edges_from` does, where a fragment that began in the prefix may tell a group's symbols
+// apart.
 fn Search.edges_by_symbol(edit self, node: Size, rules: Rules, alphabet: Alphabet) -> List<Edge> {
   proved require alphabet.fits(rules), alphabet.is_ready(), @is_in_order(rules, alphabet)
   proved require node < @nodes.size,
@@ -124,23 +125,14 @@ fn Search.edges_by_symbol(edit self, node: Size, rules: Rules, alphabet: Alphabe
   depth = @nodes[node].depth + 1
   var edges = List<Edge>()
   for at, group in alphabet.groups {
-    invariant @has_grown_from(old self) and (old @nodes).is_prefix_of(@nodes)
-    invariant @is_in_order(rules, alphabet) and @is_no_deeper_than(depth)
     invariant @fits_edges(node, edges, labels_before(alphabet.groups, at), rules, alphabet)
 
-    prove group.start == labels_before(alphabet.groups, at)
-      and group.is_in.size == rules.classes.size
     for label in group.start..group.start + group.size {
-      invariant @has_grown_from(old self) and (old @nodes).is_prefix_of(@nodes)
       invariant @is_in_order(rules, alphabet) and @is_no_deeper_than(depth)
       invariant @fits_edges(node, edges, label, rules, alphabet)
 
       next = state.after_label(group, label, rules, alphabet) else continue
-      prove state.leads_to(next, label, rules, alphabet)
-      spec before = self
-      found = @node_for(next, depth)
-      proof edges_still_fit(before, self, node, edges, label, rules, alphabet)
-      target = found else continue
+      target = @node_for(next, depth) else continue
       add_label(edit edges, label, target)
     }
   }
@@ -213,7 +205,7 @@ fn State.after(self, group: Group, times: Size, context: Context, rules: Rules) 
   next
 }
 
-// Does the same for one label of the group, by the very symbol that it stands for.
+// Does what `after` does for one label of the group, by the very symbol that it stands for.
 fn State.after_label(self, group: Group, label: Size, rules: Rules, alphabet: Alphabet) -> State? {
   proved require @is_shaped(rules), group.is_in.size == rules.classes.size, group.has(label)
   proved require alphabet.is_ready(), alphabet.knows(@context)

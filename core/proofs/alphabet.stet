@@ -332,7 +332,6 @@ pub proof fn group_speaks_for(
 
   swapped = alphabet.swapped(earlier, label)
   prove group.has(swapped) and alphabet.symbols.get(swapped) == symbol
-  prove alphabet.position_of(symbol) == swapped
 }
 
 spec fn padded(rules: Rules, symbols: [Text]) -> List<u8> {
