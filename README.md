@@ -117,42 +117,46 @@ issued ones, which takes some tens of microseconds among a million, however many
 campaign owns its generator, so it gets a copy if you go on using yours.
 
 ## How far you can rely on it
-The rules are turned into a graph, in which each walk spells one string, and a draw picks a walk by
-its number. [core/validity.stet](core/validity.stet) says what "meets the rules" means below.
+A draw turns your source's bytes into a number, and returns the string that has that number. Bytes
+whose number is too large are *out of range*, and it asks again. A string is *valid* if it meets every
+rule, as [core/validity.stet](core/validity.stet) defines that.
 
 **Proved,** for rules of any size:
-- **The total is exact.** Each number below it stands for a string that meets every rule. Each such
-  string has a number, and no text has two ([core/proofs/numbering.stet](core/proofs/numbering.stet)).
-  `string_at`, `draw` and `draw_batch` return the strings of the numbers that they're given or pick.
-- **A draw is fair.** It returns the string for the first answer of your source that's in range.
-  Every number below the total has equally many such answers, and at least one. More than half of all
-  answers are in range ([proved.stet](proved.stet), [core/proofs/sampling.stet](core/proofs/sampling.stet)).
-- **A batch is one shuffle.** It has the size that you asked for, and its numbers differ. Each pick
-  is the source's next answer that's in range, taken among all the numbers that are left. No answer
-  is passed over or used twice, and every batch in every order comes from exactly one list of picks.
-- **Refusals are right.** Rules that allow nothing never give a generator, and rules are refused as
-  allowing nothing only if no string meets them. An `ambiguous` text really has two readings. A batch
-  is refused as too large exactly when it's larger than the total, and then your source isn't called.
-- **A generator only blames your source** for an answer of the wrong size, or for 128 in a row that
-  are out of range.
-- **Your source's own failure reaches you** from a draw or a batch, and it isn't called again.
+- **Every string that you get is valid.** It begins with your prefix, has no forbidden fragment
+  anywhere in its whole text, and can be looked up just as you got it.
+- **The total is exact.** Each valid string has just one number below it, and each of those numbers
+  has a valid string ([core/proofs/numbering.stet](core/proofs/numbering.stet)).
 - **A text has a number exactly when it's a valid string,** and that number gives the same text back.
-- **Every string begins with your prefix,** has a number just as you got it, and has no forbidden
-  fragment anywhere in its whole text.
-- **A campaign never repeats a string.** It starts with just the valid texts that you listed as issued.
-  It draws different valid strings that aren't issued, and then just those are added. A request that
-  fails changes nothing ([campaign.stet](campaign.stet)).
-- **The number remaining is exact,** and a request is refused as too large exactly when it's larger.
-  Then your source isn't called.
-- **A campaign's batch is one shuffle** of the ranks of all the remaining strings, and each of those
-  strings has a rank of its own ([core/proofs/issuing.stet](core/proofs/issuing.stet)). Its picks use
-  your source's answers as a generator's do, and a single draw is a batch of one.
+- **A draw is fair.** It uses the first bytes that are in range, as more than half of all possible
+  bytes are. Every valid string comes from equally many of those, and from at least one
+  ([proved.stet](proved.stet), [core/proofs/sampling.stet](core/proofs/sampling.stet)).
+- **A batch is fair, and has no duplicates.** It has the size that you asked for. Each string is
+  picked as in a draw, with bytes of its own, from all that are left. Every possible batch, in every
+  order, comes from exactly one series of picks.
+- **Rules are refused as allowing nothing only if that's so,** and rules that allow nothing never give
+  a generator.
+- **A text that's refused as `ambiguous` really can be spelled in two ways.** It needn't be a valid
+  string, so the refusal can come even if your other rules exclude that text.
+- **A request is refused as too large exactly when it's larger** than the total, or than what remains
+  in a campaign. Then your source isn't called.
+- **A generator only gives a `SourceError`** for the wrong number of bytes, or for bytes that are out
+  of range 128 times in a row.
+- **Your source's own failure reaches you** from any draw or batch, which doesn't call it again.
+- **A campaign never gives a string that you listed, or that it gave before.** Its count of those that
+  remain is exact, and a request that fails changes nothing ([campaign.stet](campaign.stet)).
+- **A campaign is as fair as a generator,** among all the strings that remain
+  ([core/proofs/issuing.stet](core/proofs/issuing.stet)).
 - The risk of a collision is 0 for fewer than two strings, and 1 for more than the total.
 
 **Where the proofs stop:**
+- Texts are the same only if their bytes are, apart from `ignore_case` for fragments. So a batch may
+  hold codes that differ only in case, and forbidding `é` doesn't forbid `e` with a combining accent.
+- A campaign knows only its own list and its own draws. It can issue a code again if you listed it
+  without its prefix or with a stray space, so check `invalid_entries()`. It can also issue one that
+  its generator, another campaign or a copy has drawn.
 - They don't show that a call returns. It could still panic, run out of memory or take too long.
-- They count answers and picks. That equal counts make equal chances, if the bytes are fair and
-  independent, is the usual argument and isn't checked by the prover.
+- They count the ways to get each result. That equal counts make equal chances, if the bytes are fair
+  and independent, is the usual argument and isn't checked by the prover.
 - They take Stet's `big` numbers and Unicode case folding as given.
 
 **Also checked on every call,** where a bug would cause a panic:
@@ -165,7 +169,7 @@ its number. [core/validity.stet](core/validity.stet) says what "meets the rules"
 - That `ignore_case` and `characters` treat Unicode as you'd expect, on a few examples.
 - That a prefix keeps the order of the strings, and that rules without one draw what they always have.
 - That a restarted campaign draws what the old one would have, and the list of invalid entries.
-- When a campaign blames your source.
+- When a campaign gives a `SourceError`.
 - Every other risk of a collision, against the plain product and a calculation to 400 digits.
 
 A program that imports the package proves some of these claims again, which takes about a minute the
