@@ -67,3 +67,70 @@ The ticket, README.md or NOTES.md names each of these. Each was tried, and could
 - 200,000 words, 20,000 fragments, 20,000 digits, a prefix of a megabyte, passwords of 128 characters,
   and a million vouchers on top of a million. No call took over 7 seconds.
 - The demo, slow/importer.sh, and a release of the README's example in a project of its own.
+
+## 2027-01-07, a second review, of 593e3fd
+No wrong answer was found. There are two more bugs. The code hasn't changed since the review above,
+so its bug and its questions still stand.
+
+### Bug: a program that keeps its generator in a constant can't be released
+**Input.** In a project from `stet new app tool empty`, add the package as README.md says, and run
+`stet release` with this as src/main.stet:
+
+```stet
+import local/randomstrings { Class, Generator, Rules, characters }
+
+const pins = Generator(Rules { length: 4, classes: [Class { symbols: characters("0123456789") }] })
+
+fn main() { Console.print(pins.draw(size => Random.bytes(size))) }
+```
+
+**Right answer.** A release, since this is "a package that other programs import", and the program has
+no claim of its own. `Generator.new` says to keep its result for later draws, and a constant is the
+plain way to do that for fixed rules. README.md only warns that an importer's proofs take a minute.
+
+**What it did.** `stet check` passes and `stet run` prints a PIN, so the trouble only shows at the end:
+
+```
+release: FAILED: the claim at deps/local.randomstrings/core/alphabet.stet:253 isn't proved.
+```
+
+It failed on every try, in three projects that had such a constant. `stet prove --fresh` and
+`stet prove --thorough` fail there too, and running `stet prove deps` first doesn't help, though that
+passes. The release passes if the generator is made at run time, even from constant `Rules`.
+
+### Bug: counting takes minutes if some forbidden codes have the prefix and some don't
+**Input.** The README's vouchers, as `rules`, with 100,000 old codes forbidden too. Half were stored
+with their prefix and half without. It's an unusual use, but a campaign ignores codes that lack the
+prefix, while `forbidden` takes both forms.
+
+```stet
+codes = Generator(rules).draw_batch(100_000, size => Random.bytes(size))
+var forbidden = copy rules.forbidden
+for at, code in codes { forbidden.push(if at % 2 == 0 { code } else { code[7..] }) }
+generator = Generator(Rules { ..rules, forbidden })
+```
+
+**Right answer.** Seconds. NOTES.md allows costly rules to be slow, but these allow exactly the same
+strings as with every code in either one form, and that takes seconds.
+
+**What it did,** from `stet build`. Each row's three totals were equal, and right.
+
+| Codes | All with the prefix | All without | Half and half |
+|-|-|-|-|
+| 25,000 | 0.5 s | 1.6 s | 14 s |
+| 50,000 | 1.0 s | 3.5 s | 48 s |
+| 100,000 | 2.3 s | 8.5 s | **191 s** |
+
+### What was tried, and was right
+- Releases of importers that only count, only look up, or have a claim of their own about a campaign.
+- Eight tasks that emptied one campaign through a shared port, and a campaign kept in a Map. Sources
+  that wait, fail, panic, or draw from the package themselves.
+- 20,000 small rules against a new model, many of them degenerate: no classes, empty ones, limits of 0
+  and 2^56 - 1, NUL and emoji, and fragments that run from the prefix across several symbols. Totals,
+  whole batches, lookups and the order with and without the prefix agreed, and nothing panicked.
+- Counting with English words as symbols and fragments, forbidden phrases that hold the separator, a
+  dictionary of 10,000 fragments, 3,500 Chinese characters, syllables and a million numbers. None took
+  over 15 seconds, and the README's figures for passwords and run-together words held.
+- A million single draws from one campaign (10 s), a batch of ten million (33 s) and a campaign from
+  it (22 s). Lists of codes in sequence, of a million invalid entries, and with an entry of 100 MB.
+- Not tried: a build for JavaScript or a web page.
