@@ -1,11 +1,11 @@
-// Laws about the caller's source of random bytes. No code imports this file.
+// Laws about the caller's source of random bytes, and about constants. No code imports this file.
 //
 // A function can't name the calls of a closure that it's given. So these pass one that calls a
 // port, and then their claims see every use of the source, wherever in the package it's made.
 
 import big { Nat }
 import ./core/sampling { attempt_size, candidate }
-import ./randomstrings { Campaign, Generator }
+import ./randomstrings { Campaign, Class, Generator, Rules, characters }
 
 pub data Outage { reason: Int }
 
@@ -181,4 +181,20 @@ pub fn one_more_from_source(edit campaign: Campaign) -> Text {
   claim every Source.bytes(_) failed outage { fails Outage { reason } and reason == outage.reason }
 
   campaign.draw(size => Source.bytes(size))
+}
+
+// A constant has to meet its type's claims, so a program that has one proves the code that works it
+// out, apart from the code that it runs. Between them, these make each call that can build or
+// change one of our types. So a proof that only holds at run time fails here, and not in someone's
+// release.
+
+pub const constant_generator =
+  Generator(Rules { length: 4, classes: [Class { symbols: characters("0123456789") }] })
+
+pub const constant_campaign: Campaign = campaign_after_draws(constant_generator)
+
+fn campaign_after_draws(generator: Generator) -> Campaign {
+  var campaign = Campaign(generator, generator.draw_batch(2, size => List.filled(size, 0)))
+  _ = campaign.draw(size => List.filled(size, 0))
+  campaign
 }
