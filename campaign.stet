@@ -130,7 +130,17 @@ fn Campaign.issue(edit self, ranks: [Nat]) -> List<Text> {
 
   proof ranks_agree(self, @generator.count())
   numbers = ranks.map(rank => @numbers.at(rank))
-  batch = numbers.map(number => @generator.spell(number))
+
+  // With `map`, a constant's proof would need `spell` never to panic.
+  var batch = List<Text>()
+  for done, number in numbers {
+    invariant batch.size == done and every at, text in batch {
+      @allows(text) and text.bytes == @generator.text_at(numbers[at].value())
+    }
+
+    batch.push(@generator.spell(number))
+  }
+
   proof ranks_give_fresh_strings(self, ranks, numbers, batch)
   spec drawn = numbers
   @numbers.remove(numbers)

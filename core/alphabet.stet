@@ -255,8 +255,22 @@ fn Filter.group_by_effect(self, context: Context, group: [Symbol]) -> Map<Contex
       and every symbol in members { @has_effect(context, symbol.search_form.bytes, effect) }
   }
 
-  parts = group.group_by(symbol => @after(context, symbol.search_form))
-  proof grouping_keeps_copies(group, parts, symbol => @after(context, symbol.search_form))
+  // With `group_by`, a constant's proof would need `after` never to panic.
+  var parts = Map<Context?, List<Symbol>>()
+  for at, symbol in group {
+    invariant every text: Text {
+      all_copies(parts.values(), text) == copies(group[..at], text)
+    }
+
+    invariant every effect, members in parts {
+      members.size > 0
+        and is_part_of(members, group)
+        and every member in members { @has_effect(context, member.search_form.bytes, effect) }
+    }
+
+    parts.get_or_insert(@after(context, symbol.search_form), []).push(symbol)
+  }
+
   parts
 }
 

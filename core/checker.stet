@@ -16,7 +16,7 @@ pub type Checker {
     every symbol: Text { @members[at].has(symbol) == class.symbols.has(symbol) }
   }
   claim every fragment in @rules.forbidden {
-    @fragments.has(@rules.search_form(fragment).into_bytes())
+    any searched in @fragments { searched == @rules.form_of(fragment.bytes) }
   }
   claim every searched in @fragments {
     any fragment in @rules.forbidden { searched == @rules.form_of(fragment.bytes) }

@@ -65,25 +65,18 @@ pub fn distinct_below<E>(
   claim before below(size, _) { size.value() == bound.value() - below.calls.size }
   claim if succeeds { numbers_of(result) == dealt(bound.value(), picks()) }
 
-  var deck = Deck { size: bound, moved: Map() }, numbers = List<Nat>()
+  var deck = Deck { size: bound, moved: Map(), drawn: [] }
   spec var picked = List<Int>()
   for drawn in 0..count {
     invariant below.calls.size == drawn and deck.size.value() == bound.value() - drawn
     invariant Deck.swap_remove.calls.size == drawn
-    invariant picked == picks() and numbers_of(numbers) == dealt(bound.value(), picked)
+    invariant picked == picks() and numbers_of(deck.drawn) == dealt(bound.value(), picked)
     invariant every position: Nat {
       deck.at(position).value() == card_at(bound.value(), picked, position.value())
     }
 
-    invariant numbers.size == drawn and numbers.all_distinct(number => number)
-    invariant every position: Nat {
-      if deck.has(position) {
-        deck.at(position).value() < bound.value() and not numbers.has(deck.at(position))
-      }
-    }
-
     pick = below(deck.size, random_bytes)
-    numbers.push(deck.swap_remove(pick))
+    deck.swap_remove(pick)
     spec picked = picked + [pick.value()]
     prove every position: Nat {
       deck.at(position).value() == card_at(bound.value(), picked, position.value())
@@ -92,28 +85,46 @@ pub fn distinct_below<E>(
     }
   }
 
-  numbers
+  deck.drawn
 }
 
 // The numbers that haven't been drawn, as in a Fisher-Yates shuffle. There may be too many to list,
 // so each position below `size` holds its own number, unless `moved` says otherwise.
-type Deck { size: Nat, moved: Map<Nat, Nat> }
+//
+// A constant's proof can't use the invariants of a loop that counts calls, so what it needs to know
+// about the `drawn` numbers is claimed here.
+type Deck { size: Nat, moved: Map<Nat, Nat>, drawn: List<Nat> }
   // No number is in the deck twice.
   claim every a: Nat {
     every b: Nat {
       if @has(a) and @has(b) and a != b { @at(a) != @at(b) }
     }
   }
+  // None is drawn twice, and all are below the size that the deck began with.
+  claim @drawn.all_distinct(number => number)
+  claim every number in @drawn { number.value() < @size.value() + @drawn.size }
+  claim @holds_only_undrawn()
+
+spec fn Deck.holds_only_undrawn(self) -> Bool {
+  every position: Nat {
+    if @has(position) { @is_undrawn(@moved.get(position) else position) }
+  }
+}
+
+spec fn Deck.is_undrawn(self, number: Nat) -> Bool {
+  number.value() < @size.value() + @drawn.size and not @drawn.has(number)
+}
 
 spec fn Deck.has(self, position: Nat) -> Bool { position.value() < @size.value() }
 
 fn Deck.at(self, position: Nat) -> Nat { @moved.get(position) else position }
 
-// Takes out the number at a position, and moves the last one into its place.
-fn Deck.swap_remove(edit self, position: Nat) -> Nat {
+// Draws the number at a position, and moves the last one into its place.
+fn Deck.swap_remove(edit self, position: Nat) {
   proved require @has(position)
 
-  claim result == (old self).at(position) and @size.value() == (old @size).value() - 1
+  claim @drawn == old @drawn + [(old self).at(position)]
+  claim @size.value() == (old @size).value() - 1
   claim every other: Nat {
     @at(other) == (old self).at(if other == position { @size } else { other })
   }
@@ -122,7 +133,7 @@ fn Deck.swap_remove(edit self, position: Nat) -> Nat {
   last = @size.checked_sub(Nat.from_u64(1)) else panic("the deck isn't empty")
   @moved[position] = @at(last)
   @size = last
-  number
+  @drawn.push(number)
 }
 
 // What an attempt is. proofs/sampling.stet shows that fair bytes make it fair.
