@@ -1,17 +1,7 @@
 // Counts and draws at the sizes of real use. The totals were worked out separately, in Python.
 
 import randomstrings { Class, Generator, Rules, characters }
-
-// Returns some scrambled letters, which differ for each `n`.
-fn word(n: Size, size: Size) -> Text {
-  var digits = n * 2_654_435_761 % 26.pow(size), text = ""
-  for _ in 0..size {
-    text.push(u8('a') + u8(digits % 26))
-    digits /= 26
-  }
-
-  text
-}
+import ./helpers { word }
 
 fn try_batch(name: Str, rules: Rules, total: Str, count: Size) {
   start = Clock.monotonic()
