@@ -50,7 +50,35 @@ fn time_to_restart(generator: Generator, count: Size) -> Duration {
   })
 }
 
+// However rules tell their words apart, a string should cost only some times what it does with a
+// separator that makes most of them alike. Going through every word costs far more than the limit.
+fn compare_with_separator(name: Str, rules: Rules) {
+  elapsed = time_to_restart(Generator(rules), 3000)
+  separated = time_to_restart(Generator(Rules { ..rules, separator: "#" }), 3000)
+  Console.print("3,000 passphrases {name} in {elapsed}, or {separated} with a separator")
+  if elapsed > separated * 20 { panic("passphrases {name} are too slow") }
+}
+
+fn compare_kinds() {
+  rules = run_together(3000, 300)
+  words = rules.classes[0]
+  halves = [Class { symbols: words.symbols[..1500], min_count: 2 }, words]
+  hyphenated = rules.forbidden.map(fragment => "{fragment[..2]}-{fragment[2..]}")
+  compare_with_separator("run together", rules)
+  compare_with_separator("with a prefix", Rules { ..rules, prefix: "my" })
+  compare_with_separator("with a minimum", Rules { ..rules, classes: halves })
+  compare_with_separator("without repeats", Rules { ..rules, max_repeat: 1 })
+  compare_with_separator("of three words", Rules { ..rules, length: 3 })
+  compare_with_separator("whose fragments hold their separator", Rules {
+    ..rules,
+    separator: "-",
+    forbidden: hyphenated,
+  })
+}
+
 fn main() {
+  compare_kinds()
+
   generator = Generator(run_together(7776, 500))
   check_numbers(generator)
   elapsed = time_to_restart(generator, 20_000)
