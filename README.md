@@ -103,8 +103,13 @@ Counting is done once, in `Generator(rules)`. With 500 forbidden fragments, it t
 voucher codes, or for passphrases from 7,776 words with a separator that no fragment contains. A
 million such strings take 5 to 10 seconds.
 
-It's far slower if fragments can span words. Those passphrases take about 3 seconds to count if
-they're written as `AcornBadger` with `ignore_case`, and 15 seconds and 1.5 GB with `max_repeat` too.
+Counting is far slower if fragments can span words. If six such words are written as `AcornBadger`,
+with `ignore_case`, it takes these times:
+
+| | Counting | A batch of a million | A campaign from that batch |
+|-|-|-|-|
+| Run together | 3 seconds and 30 MB | 8 seconds | 11 seconds |
+| With `max_repeat` too | 16 seconds and 1.9 GB | 15 seconds | 23 seconds |
 
 The work grows with the combinations of minimum counts, runs and fragments, and the memory also grows
 with the square of the length. A 20-character password with four classes, a minimum and a run limit

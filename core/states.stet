@@ -10,7 +10,7 @@ import ./fragments { Context }
 import ./rules { Class, Rules }
 import ./validity { is_good_start, is_valid, repeat_size, run_size, shortfall }
 import ./walks {
-  Edge, Node, Step, Walks, edges_of, end_of, is_path, labels_of, step_for, steps_for,
+  Edge, Node, Step, Walks, are_in_order, edges_of, end_of, is_path, labels_of, step_for, steps_for,
 }
 
 data State {
@@ -38,6 +38,7 @@ pub fn graph(rules: Rules, alphabet: Alphabet) -> List<Node> {
   proved require alphabet.fits(rules)
 
   claim is_graph_of(result, rules, alphabet)
+  claim every node in result { are_in_order(node.edges) }
 
   var search = Search { length: rules.length, most_per_symbol: most_per_symbol(rules, alphabet) }
   search.add(State.start(rules, alphabet), 0)
@@ -102,7 +103,12 @@ fn Search.edges_from(edit self, node: Size, rules: Rules, alphabet: Alphabet) ->
       found = @node_for(next, depth)
       proof edges_still_fit(before, self, node, edges, move.first_label, rules, alphabet)
       target = found else continue
-      edges.push(Edge { first_label: move.first_label, width: move.width, target })
+      edge = Edge { first_label: move.first_label, width: move.width, target }
+      spec earlier = edges
+      add_edge(edit edges, edge)
+
+      // This keeps the search short enough for an importer, who doesn't get proofs/found.
+      proof added_edge_fits(self, node, earlier, edge, edges, rules, alphabet)
     }
   }
 
@@ -133,7 +139,7 @@ fn Search.edges_by_symbol(edit self, node: Size, rules: Rules, alphabet: Alphabe
 
       next = state.after_label(group, label, rules, alphabet) else continue
       target = @node_for(next, depth) else continue
-      add_label(edit edges, label, target)
+      add_edge(edit edges, Edge { first_label: label, width: 1, target })
     }
   }
 
@@ -141,13 +147,15 @@ fn Search.edges_by_symbol(edit self, node: Size, rules: Rules, alphabet: Alphabe
 }
 
 // Widens the last edge if it can, since an edge for each word of a long list would slow every draw.
-fn add_label(edit edges: List<Edge>, label: Size, target: Size) {
+fn add_edge(edit edges: List<Edge>, edge: Edge) {
+  claim has_added(edges, old edges, edge)
+
   if edges.last() is some(last)
-      and last.target == target
-      and last.first_label + last.width == label {
-    edges[edges.size - 1].width += 1
+      and last.target == edge.target
+      and last.first_label + last.width == edge.first_label {
+    edges[edges.size - 1].width += edge.width
   } else {
-    edges.push(Edge { first_label: label, width: 1, target })
+    edges.push(edge)
   }
 }
 

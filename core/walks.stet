@@ -11,24 +11,41 @@ import big { Nat }
 // thousand words that all lead to the same node cost one edge.
 pub data Edge { first_label: Size, width: Size, target: Size }
 
-// `depth` is the fewest steps that reach the node. A graph lists its nodes in order of depth.
+// `depth` is the fewest steps that reach the node. A graph lists its nodes in order of depth, and a
+// node lists its edges in order of label.
 pub data Node { depth: Size, is_final: Bool, edges: List<Edge> }
 
 // One step of a walk: which of the node's edges it takes, and which of that edge's parallel steps.
 pub data Step { edge: Size, choice: Size }
 
+// A node with fewer edges, as any of a password's has, is quick enough to go through.
+const many_edges = 128
+
+// The number of ways to finish from a node by one of its first so many `edges`.
+data Subtotal { edges: Size = 0, ways: Nat = Nat.zero() }
+
 // `completions[left][node]` is the number of ways to finish from `node` in exactly `left` steps.
 // Each row leaves out the nodes that are too deep to be reached with so many steps to spare.
+//
+// A node can have thousands of edges. So that a step needn't add them all up, `subtotals` has some
+// along the way, in order, for each `(node, left)` where `left` more steps follow the edge.
 pub type Walks {
   pub readonly nodes: List<Node>,
   pub readonly length: Size,
   completions: List<List<Nat>>,
+  subtotals: Map<(Size, Size), List<Subtotal>> = Map(),
 }
+  claim every node in @nodes { are_in_order(node.edges) }
   claim every left, row in @completions {
     every node, count in row { count.value() == ways(@nodes, node, left) }
   }
+  claim every key, subtotals in @subtotals {
+    every subtotal in subtotals { subtotal.is_of(@nodes, edges_of(@nodes, key.0), key.1) }
+  }
 
 pub fn Walks.new(take nodes: List<Node>, length: Size) -> Walks {
+  proved require every node in nodes { are_in_order(node.edges) }
+
   claim result.nodes == old nodes and result.length == length
 
   last_row = nodes.map(node => Nat.from_u64(if node.is_final { 1 } else { 0 }))
@@ -94,12 +111,26 @@ pub fn Walks.follow(self, labels: [Size]) -> List<Step>? {
 
     proof start_is_a_path(@nodes, labels, done + 1)
     edges = @nodes[node].edges
-    at = try edges.find_where(edge => edge.first_label <= label < edge.first_label + edge.width)
+    at = try find_edge(edges, label)
     walk.push(Step { edge: at, choice: label - edges[at].first_label })
     node = edges[at].target
   }
 
   if walk.size == @length and @nodes[node].is_final { walk } else { none }
+}
+
+fn find_edge(edges: [Edge], label: Size) -> Size? {
+  proved require are_in_order(edges)
+
+  claim result
+    == edges.find_where(edge => edge.first_label <= label < edge.first_label + edge.width)
+
+  if edges.size < many_edges {
+    return edges.find_where(edge => edge.first_label <= label < edge.first_label + edge.width)
+  }
+
+  at = edges.partition_point(edge => edge.first_label + edge.width <= label)
+  if (try edges.get(at)).first_label <= label { at } else { none }
 }
 
 // Returns a walk's number, which is how many walks come before it.
@@ -112,9 +143,10 @@ pub fn Walks.number(self, walk: [Step]) -> Nat {
 
     left = @length - at - 1
     edges = @nodes[node].edges
+    start = @last_subtotal(node, left, subtotal => subtotal.edges <= step.edge)
     node = edges[step.edge].target
     number = number
-      .add(@count_through(edges[..step.edge], left))
+      .add(@count_through(edges[..step.edge], left, start))
       .add(times(@completions[left][node], step.choice))
   }
 
@@ -127,17 +159,67 @@ fn Walks.add_row(edit self) {
   left = @completions.size - 1
   reached = @nodes.partition_point(node => node.depth < @length - left)
   var row = List<Nat>()
-  for node in 0..reached { row.push(@count_through(@nodes[node].edges, left)) }
+  for node in 0..reached {
+    invariant @nodes == old @nodes and @length == old @length and @completions == old @completions
+    invariant row.size == node
+      and every done, count in row { count.value() == ways(@nodes, done, left + 1) }
+
+    subtotals = @count_subtotals(@nodes[node].edges, left)
+    row.push(@count_through(@nodes[node].edges, left, subtotals.last() else Subtotal {}))
+    if not subtotals.is_empty() { @subtotals[(node, left)] = subtotals }
+  }
 
   @completions.push(row)
 }
 
-// Returns the number of ways to finish by one of `edges`, and then `left` more steps.
-fn Walks.count_through(self, edges: [Edge], left: Size) -> Nat {
-  claim result.value() == ways_through(@nodes, edges, left)
+// Returns a subtotal for every so many edges. Each row has its own, so they're further apart in a
+// longer walk, and then still take much less memory than the edges do.
+fn Walks.count_subtotals(self, edges: [Edge], left: Size) -> List<Subtotal> {
+  claim every subtotal in result { subtotal.is_of(@nodes, edges, left) }
 
-  var sum = Nat.zero()
-  for edge in edges {
+  if edges.size < many_edges { return [] }
+
+  spacing = 5 * max(@length, 6)
+  var subtotals = List<Subtotal>(), end = spacing
+  subtotals.reserve(edges.size / spacing)
+  while end < edges.size {
+    invariant every subtotal in subtotals {
+      subtotal.is_of(@nodes, edges, left) and subtotal.edges <= end
+    }
+
+    ways = @count_through(edges[..end], left, subtotals.last() else Subtotal {})
+    subtotals.push(Subtotal { edges: end, ways })
+    end += spacing
+  }
+
+  subtotals
+}
+
+// Returns the last subtotal that `is_passed` holds for, or else that of no edges.
+inline fn Walks.last_subtotal(
+  self,
+  node: Size,
+  left: Size,
+  is_passed: fn(Subtotal) -> Bool,
+) -> Subtotal {
+  subtotals = @subtotals.get((node, left)) else return Subtotal {}
+  subtotals[..subtotals.partition_point(is_passed)].last() else Subtotal {}
+}
+
+// Returns the number of ways to finish by one of `edges`, and then `left` more steps. `start` has
+// the first few of them.
+fn Walks.count_through(self, edges: [Edge], left: Size, take start: Subtotal) -> Nat {
+  claim if (old start).is_of(@nodes, edges, left) {
+    result.value() == ways_through(@nodes, edges, left)
+  }
+
+  spec is_right = start.is_of(@nodes, edges, left)
+  var sum = start.ways
+  for at in start.edges..edges.size {
+    invariant if is_right { sum.value() == ways_through(@nodes, edges[..at], left) }
+
+    edge = edges[at]
+
     // Forbidden fragments make many edges of one step, and multiplying would take most of the time.
     onward = @completions[left][edge.target]
     sum = if edge.width == 1 { sum.add(onward) } else { sum.add(times(onward, edge.width)) }
@@ -154,9 +236,15 @@ fn Walks.choose_step(self, node: Size, left: Size, edit number: Nat) -> Step {
   claim number.value() < ways(@nodes, target_of(@nodes, node, result), left)
 
   edges = @nodes[node].edges
-  for at, edge in edges {
+  start = @last_subtotal(node, left, subtotal => subtotal.ways.compare(number) <= 0)
+  if start.edges > 0 {
+    number = number.checked_sub(start.ways) else panic("the number has passed the subtotal")
+  }
+
+  for at in start.edges..edges.size {
     invariant ways_through(@nodes, edges[..at], left) + number.value() == (old number).value()
 
+    edge = edges[at]
     onward = @completions[left][edge.target]
     if edge.width == 1 {
       number = number.checked_sub(onward) else return Step { edge: at, choice: 0 }
@@ -183,6 +271,15 @@ fn times(count: Nat, width: Size) -> Nat { count.mul(Nat.from_u64(u64(width))) }
 
 pub spec fn Walks.is_walk(self, steps: [Step]) -> Bool {
   steps.size == @length and is_path(@nodes, steps) and is_final(@nodes, end_of(@nodes, steps))
+}
+
+// Whether each edge's labels come after those of the edges before it.
+pub spec fn are_in_order(edges: [Edge]) -> Bool {
+  every at, edge in edges {
+    every earlier in 0..at {
+      edges[earlier].first_label + edges[earlier].width <= edge.first_label
+    }
+  }
 }
 
 // Whether the steps can be taken in turn, from node 0.
@@ -260,6 +357,10 @@ spec fn ways_through(nodes: [Node], edges: [Edge], left: Int) -> Int {
 
   last = edges.last() else return 0
   ways_through(nodes, edges[..edges.size - 1], left) + last.width * ways(nodes, last.target, left)
+}
+
+spec fn Subtotal.is_of(self, nodes: [Node], edges: [Edge], left: Int) -> Bool {
+  @edges <= edges.size and @ways.value() == ways_through(nodes, edges[..@edges], left)
 }
 
 // The number of ways to finish from `node` by an earlier step than `step`, and then `left` more.

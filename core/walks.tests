@@ -1,3 +1,5 @@
+import random
+
 // Label 0 stays at the start, labels 1 and 2 move to the only final node, and label 3 comes back.
 fn there_and_back() -> List<Node> {
   [
@@ -35,4 +37,45 @@ test "numbers can be larger than a machine word" {
 
   decimal = "3141592653589793238462643383279502884197"
   expect walks.spelled(Nat.parse_decimal(decimal) else panic("not a number")) == decimal
+}
+
+// Both nodes have enough edges for subtotals and a binary search. Some labels have no edge, and in
+// the last step, long stretches of edges have no way to finish.
+test "walks through many edges are numbered in the order of their labels" (seed: Int) {
+  set_time_limit(120s)
+
+  var rng = random.new(seed)
+  nodes = List.filled_by(2, depth => Node {
+    depth,
+    is_final: depth == 0,
+    edges: List.filled_by(rng.between(many_edges - 1, 200), at => Edge {
+      first_label: 3 * at,
+      width: rng.between(1, 3),
+      target: if at / 70 == depth { 1 } else { rng.below(2) },
+    }),
+  })
+
+  // Tries each first label, with a few of the labels that can follow it.
+  walks = Walks.new(nodes, 2)
+  var number = 0
+  for first in 0..600 {
+    edge = nodes[0].edges.first_where(edge => 0 <= first - edge.first_label < edge.width) else {
+      expect walks.follow([first, 0]) is none
+      continue
+    }
+
+    seconds = nodes[edge.target].edges
+      .filter(last => last.target == 0)
+      .flat_map(last => List.filled_by(last.width, choice => last.first_label + choice))
+    for at in [0, rng.below(seconds.size), seconds.size - 1] {
+      walk = walks.at(Nat.from_u64(u64(number + at)))
+      expect walks.labels(walk) == [first, seconds[at]]
+      expect walks.follow([first, seconds[at]]) == walk
+      expect walks.number(walk) == Nat.from_u64(u64(number + at))
+    }
+
+    number += seconds.size
+  }
+
+  expect walks.total() == Nat.from_u64(u64(number))
 }

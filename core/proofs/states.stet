@@ -125,6 +125,7 @@ spec fn Search.is_indexed(self) -> Bool {
     and (every state, node in @node_of { @states.get(node) == state })
     and every at, node in @nodes {
       node.is_final == @states[at].missing.all(count => count == 0)
+        and are_in_order(node.edges)
         and every earlier in 0..at { @nodes[earlier].depth <= node.depth }
     }
 }
@@ -179,11 +180,9 @@ spec fn Search.fits_edges(
 ) -> Bool {
   @states.size == @nodes.size
     and 0 <= node < @nodes.size
-    and (every at, edge in edges {
+    and are_in_order(edges)
+    and (every edge in edges {
       edge.first_label + edge.width <= count
-        and (every earlier in 0..at {
-          edges[earlier].first_label + edges[earlier].width <= edge.first_label
-        })
         and edge.target < @nodes.size
         and @nodes[edge.target].depth <= @nodes[node].depth + 1
         and every label in edge.first_label..edge.first_label + edge.width {
@@ -240,4 +239,44 @@ proof fn edges_still_fit(
   require search.has_grown_from(before), search.states.size == search.nodes.size
 
   claim search.fits_edges(node, edges, count, rules, alphabet)
+}
+
+// Whether `edges` are `earlier` and then `edge`, which may have been joined to the last of those.
+spec fn has_added(edges: [Edge], earlier: [Edge], edge: Edge) -> Bool {
+  opaque
+  edges == earlier + [edge]
+    or (earlier.last() is some(last)
+      and edges.last() is some(joined)
+      and edges[..edges.size - 1] == earlier[..earlier.size - 1]
+      and last.target == edge.target
+      and last.first_label + last.width == edge.first_label
+      and joined.first_label == last.first_label
+      and joined.width == last.width + edge.width
+      and joined.target == last.target)
+}
+
+proof fn added_edge_fits(
+  search: Search,
+  node: Int,
+  earlier: [Edge],
+  edge: Edge,
+  edges: [Edge],
+  rules: Rules,
+  alphabet: Alphabet,
+) {
+  spec end = edge.first_label + edge.width
+
+  require search.fits_edges(node, earlier, edge.first_label, rules, alphabet)
+  require has_added(edges, earlier, edge), edge.target < search.nodes.size
+  require search.nodes[edge.target].depth <= search.nodes[node].depth + 1
+  require every label in edge.first_label..end {
+    search.states[node].leads_to(search.states[edge.target], label, rules, alphabet)
+  }
+
+  claim search.fits_edges(node, edges, end, rules, alphabet)
+
+  // The last edge has the new labels, and every other is as it was.
+  prove edges.size > 0 and every at in 0..edges.size - 1 { edges[at] == earlier[at] }
+  prove edges[edges.size - 1].first_label <= edge.first_label
+    and edges[edges.size - 1].first_label + edges[edges.size - 1].width == end
 }
