@@ -1,7 +1,7 @@
 import big { Nat }
 import random
 import randomstrings { Campaign, Class, Generator, Rules, TooFewStrings, characters }
-import ./samples { nat, nine_codes, strings_in_order }
+import ./samples { nat, nine_codes, strings_in_order, vouchers }
 
 const nine: List<Text> = ["A1", "A2", "B1", "1A", "1B", "12", "2A", "2B", "21"]
 
@@ -116,4 +116,51 @@ test "a prefix that only begins a fragment allows nothing if every symbol would 
   rules = Rules { length: 1, classes: [Class { symbols: ["D"] }], prefix: "BA", forbidden: ["BAD"] }
   expect Generator(rules) fails :nothing_allowed
   expect strings_in_order(Generator(Rules { ..rules, length: 0 })) == ["BA"]
+}
+
+// Returns the message that the rules are refused with, or else their total.
+fn outcome(rules: Rules) -> Text {
+  generator = Generator(rules) catch refusal { return "{refusal}" }
+  "{generator.total()}"
+}
+
+test "a refusal names the fragment that's in the prefix, as it was written" {
+  essex = Rules { ..vouchers(), prefix: "ESSEX-" }
+  expect outcome(essex) == `the prefix contains the forbidden fragment "sex"`
+  expect outcome(Rules { ..essex, ignore_case: false }) == "401906745216"
+  expect outcome(Rules { ..essex, forbidden: ["sEx"] })
+    == `the prefix contains the forbidden fragment "sEx"`
+}
+
+test "of several fragments in the prefix, the first in the list is named" {
+  rules = Rules { ..vouchers(), prefix: "BADSEX-", forbidden: ["234", "sex", "bad"] }
+  expect outcome(rules) == `the prefix contains the forbidden fragment "sex"`
+}
+
+test "only a fragment that's wholly in the prefix is named, even with a length of 0" {
+  badge = Rules {
+    length: 0,
+    classes: [Class { symbols: ["A"] }],
+    prefix: "BADGE",
+    forbidden: ["BAD"],
+  }
+
+  expect outcome(badge) == `the prefix contains the forbidden fragment "BAD"`
+
+  across = Rules {
+    length: 2,
+    classes: [Class { symbols: ["A", "D"] }],
+    prefix: "B",
+    forbidden: ["BA", "BD"],
+  }
+
+  expect outcome(across) == "no string meets all of the rules"
+}
+
+test "an empty symbol, an empty fragment and two spellings are refused before the prefix" {
+  words = Class { symbols: ["car", "carpet", "pets", "s"] }
+  rules = Rules { length: 2, classes: [words], prefix: "BAD", forbidden: ["BAD"] }
+  expect Generator(rules) fails :ambiguous("carpets")
+  expect Generator(Rules { ..rules, forbidden: ["BAD", ""] }) fails :empty_fragment
+  expect Generator(Rules { ..rules, classes: [Class { symbols: [""] }] }) fails :empty_symbol
 }

@@ -15,6 +15,21 @@ pub fn nine_codes(prefix: Str = "") -> Generator {
   })
 }
 
+// The rules in README.md.
+pub fn vouchers() -> Rules {
+  Rules {
+    length: 8,
+    classes: [
+      Class { symbols: characters("ABCDEFGHJKLMNPQRSTUVWXYZ"), max_run: 3 },
+      Class { symbols: characters("23456789"), min_count: 2 },
+    ],
+    prefix: "SPRING-",
+    max_repeat: 2,
+    forbidden: ["bad", "sex", "234"],
+    ignore_case: true,
+  }
+}
+
 pub fn pins(length: Size) -> Generator {
   Generator(Rules { length, classes: [Class { symbols: characters("0123456789") }] })
 }
