@@ -16,19 +16,21 @@ import ./core/risk
 import ./core/rules as core_rules
 import ./core/sampling
 import ./core/states
-import ./core/validity { is_clean, is_valid_spelling, meets_rules, text_of }
+import ./core/validity { is_clean, is_first_fragment_in, is_valid_spelling, meets_rules, text_of }
 import ./core/walks as core_walks { Step, Walks }
 
 pub type Class = core_rules.Class
 pub type Rules = core_rules.Rules
 pub type SourceError = sampling.SourceError
 
-// Why some rules were refused.
+// Why some rules were refused. If several reasons apply, it's the first of them.
 pub type RulesError =
   | empty_symbol
   | empty_fragment
   // Two sequences of symbols spell this text, which would make it likelier than others.
   | ambiguous(Text)
+  // The prefix by itself contains this fragment, which is the first such in `forbidden`.
+  | fragment_in_prefix(Text)
   | nothing_allowed
 
 RulesError is Shown {
@@ -37,6 +39,7 @@ RulesError is Shown {
       :empty_symbol => "a class has an empty symbol"
       :empty_fragment => "a forbidden fragment is empty, and every string contains that"
       :ambiguous(text) => "the symbols spell \"{text}\" in two ways, so give the separator a character that's in no symbol"
+      :fragment_in_prefix(fragment) => "the prefix contains the forbidden fragment \"{fragment}\""
       :nothing_allowed => "no string meets all of the rules"
     }
   }
@@ -69,23 +72,32 @@ pub type Generator { alphabet: Alphabet, walks: Walks, checker: Checker, reader:
 
 // Counts the strings that meet `rules`. This is the slow step, so keep the result for later draws.
 pub fn Generator.new(rules: Rules) -> Generator fails RulesError {
+  spec listed = rules.classes.flat_map(class => class.symbols)
+
   claim if succeeds { result.rules() == rules }
 
   // Rules are only refused for the reason that's given.
   claim (fails :empty_symbol) == rules.classes.any(class => class.symbols.has(""))
   claim if fails :empty_fragment { rules.forbidden.has("") }
   claim if fails :ambiguous(text) {
-    ambiguity.is_ambiguous(
-      rules.classes.flat_map(class => class.symbols),
-      rules.separator,
-      rules.length,
-      text.bytes,
-    )
+    ambiguity.is_ambiguous(listed, rules.separator, rules.length, text.bytes)
+  }
+
+  claim if fails :fragment_in_prefix(fragment) {
+    is_first_fragment_in(rules, rules.prefix.bytes, fragment)
   }
 
   claim if fails :nothing_allowed {
     every symbols: List<Text> { not meets_rules(rules, symbols) }
   }
+
+  // No reason is given in place of an earlier one.
+  claim if rules.forbidden.has("") { fails :empty_symbol or fails :empty_fragment }
+  claim if fails :fragment_in_prefix(_) or fails :nothing_allowed {
+    ambiguity.is_unambiguous(listed, rules.separator, rules.length)
+  }
+
+  claim if succeeds or fails :nothing_allowed { is_clean(rules, rules.prefix.bytes) }
 
   // An empty symbol would make a string shorter than it was meant to be.
   if rules.classes.any(class => class.symbols.has("")) { fail :empty_symbol }
@@ -93,9 +105,7 @@ pub fn Generator.new(rules: Rules) -> Generator fails RulesError {
 
   alphabet = Alphabet.new(rules)
   if ambiguity.find(alphabet.symbols, rules.separator, rules.length) is some(text) {
-    prove every symbol in alphabet.symbols {
-      rules.classes.flat_map(class => class.symbols).has(symbol)
-    }
+    prove every symbol in alphabet.symbols { listed.has(symbol) }
 
     fail :ambiguous(text)
   }

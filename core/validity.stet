@@ -30,6 +30,17 @@ pub spec fn meets_rules(rules: Rules, symbols: [Text]) -> Bool {
     })
 }
 
+// Whether `text` contains this forbidden fragment, and none that's listed before it.
+pub spec fn is_first_fragment_in(rules: Rules, text: [u8], fragment: Text) -> Bool {
+  any at, listed in rules.forbidden {
+    listed == fragment
+      and rules.form_of(text).contains(rules.form_of(fragment.bytes))
+      and every earlier in rules.forbidden[..at] {
+        not rules.form_of(text).contains(rules.form_of(earlier.bytes))
+      }
+  }
+}
+
 pub spec fn meets_class(class: Class, symbols: [Text]) -> Bool {
   symbols.count(symbol => class.symbols.has(symbol)) >= class.min_count
     and (if class.max_run is some(limit) {

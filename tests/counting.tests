@@ -1,6 +1,6 @@
 import big { Nat }
 import random
-import randomstrings { Class, Generator, Rules, characters }
+import randomstrings { Class, Generator, Rules, RulesError, characters }
 import ./model
 import ./samples { strings_in_order }
 
@@ -10,6 +10,8 @@ fn expect_model_agrees(rules: Rules) {
   valid = model.valid_strings(rules)
   if model.is_ambiguous(rules) {
     expect Generator(rules) fails :ambiguous(_)
+  } else if model.first_fragment_in(rules, rules.prefix) is some(fragment) {
+    expect Generator(rules) fails RulesError.fragment_in_prefix(fragment)
   } else if valid.is_empty() {
     expect Generator(rules) fails :nothing_allowed
   } else {

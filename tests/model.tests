@@ -43,13 +43,21 @@ pub fn is_valid(rules: Rules, symbols: [Text]) -> Bool {
     }
   }
 
-  text = whole_text(rules, symbols)
-  for fragment in rules.forbidden {
-    if text.contains(fragment) { return false }
-    if rules.ignore_case and unicode.upper(text).contains(unicode.upper(fragment)) { return false }
-  }
+  if first_fragment_in(rules, whole_text(rules, symbols)) is not none { return false }
 
   not has_run_over(rules.max_repeat, symbols, run => Set.of(run).size == 1)
+}
+
+// Returns the first in the list of the fragments that `text` contains.
+pub fn first_fragment_in(rules: Rules, text: Str) -> Text? {
+  for fragment in rules.forbidden {
+    if text.contains(fragment) { return fragment }
+    if rules.ignore_case and unicode.upper(text).contains(unicode.upper(fragment)) {
+      return fragment
+    }
+  }
+
+  none
 }
 
 fn has_run_over(limit: Size?, symbols: [Text], is_run: fn([Text]) -> Bool) -> Bool {

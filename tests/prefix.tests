@@ -100,7 +100,7 @@ test "a fragment can't begin in the prefix and end in the symbols" {
   expect campaign.remaining() == nat(2) and campaign.invalid_entries() == ["CLUBAD"]
 }
 
-test "a prefix that has a fragment allows nothing, at any length" {
+test "a prefix that has a fragment is refused for it, at any length" {
   rules = Rules {
     length: each(0..3),
     classes: [Class { symbols: ["1", "2"] }],
@@ -109,7 +109,7 @@ test "a prefix that has a fragment allows nothing, at any length" {
     ignore_case: true,
   }
 
-  expect Generator(rules) fails :nothing_allowed
+  expect Generator(rules) fails :fragment_in_prefix("bad")
 }
 
 test "a prefix that only begins a fragment allows nothing if every symbol would finish it" {
