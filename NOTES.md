@@ -1,9 +1,7 @@
 # Notes
 
 ## Open questions
-- Do forbidden fragments apply to the prefix? It's exempt from the length, minimums, runs and repeats,
-  but fragments weren't named, and they may appear nowhere in the text. So they apply (rule 1): with
-  `BAD` forbidden, the prefix `B` is never followed by `AD`, and the prefix `BADGE-` allows nothing.
+None.
 
 ## Rules that must always hold
 1. Every string that I get meets every rule that I stated.
@@ -21,12 +19,16 @@
 10. Every string that I get begins with my prefix, and can be looked up just as I got it.
 11. With no prefix, the same rules and the same bytes give the same strings as before there were
     prefixes.
+12. The same rules and the same bytes give the same strings from one version to the next, and every
+    string keeps its number.
+13. Apart from the refusals that come first, I'm told that my prefix contains a forbidden fragment
+    exactly when it does, and the fragment named is one of mine that's in it.
+14. Rules are refused as allowing nothing only if that's so.
 
 ## Other rules
 - A length of 0 is accepted, and allows just the prefix, which may be empty, if no class has a minimum.
 - A prefix never reorders strings. If it completes a fragment in some, the rest are numbered from 0 in
   the order that they have without it.
-- The same rules and the same bytes give the same strings.
 - If there's only one valid string, drawing it takes no bytes.
 - A draw fails with `:stuck` after 128 unusable numbers in a row, which fair bytes give less than
   once in 2^128. A source that's unfair in any other way isn't noticed.

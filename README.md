@@ -59,19 +59,29 @@ match byte for byte, even with `ignore_case`. Only a refusal for spelling a text
 that text without it.
 
 **Forbidden fragments apply to the prefix too.** With `BAD` forbidden, the prefix `CLUB` is never
-followed by `AD`, and rules with the prefix `BADGE-` are refused as allowing nothing. The strings
-that are left are numbered from 0, in the order that they have without a prefix.
+followed by `AD`. The strings that are left are numbered from 0, in the order that they have without
+a prefix. A prefix that contains a fragment by itself, as `BADGE-` does, is refused.
 
 ## Calls
 | Call | What it returns |
 |-|-|
-| `Generator(rules)` | The counted strings. It fails with a `RulesError` if the rules allow nothing, if a symbol or a fragment is empty, or if the symbols spell one text in two ways, as `car` + `pets` and `carpet` + `s` do. |
+| `Generator(rules)` | The counted strings. It fails with a `RulesError`, as below. |
 | `total()` | The exact number of valid strings, as a `big.Nat`. |
 | `draw(random_bytes)` | One string. |
 | `draw_batch(count, random_bytes)` | So many different strings. It fails with `TooFewStrings` if there aren't enough. Separate batches may share strings, unless they come from a campaign. |
 | `collision_risk(count)` | The chance that so many strings hold a duplicate if each is drawn on its own. For several batches, their combined size gives an upper bound. |
 | `string_at(number)` | The string that has this number, from 0 up to the total, or none past the end. |
 | `number_of(text)` | That string's number, or none if the text isn't a valid string. The match is exact, even with `ignore_case`, and nothing is trimmed. |
+
+Rules are refused for the first of these reasons that applies:
+
+| `RulesError` | When |
+|-|-|
+| `:empty_symbol` | A symbol is empty. |
+| `:empty_fragment` | A forbidden fragment is empty. |
+| `:ambiguous(text)` | The symbols spell this text in two ways, as `car` + `pets` and `carpet` + `s` do. |
+| `:fragment_in_prefix(fragment)` | The prefix by itself contains this fragment, which is given as you wrote it. If there are several, it's the first in your list. |
+| `:nothing_allowed` | No string meets all of the rules. |
 
 `random_bytes` is a closure that returns as many bytes as it's asked for. The package has no other
 source of chance, so the strings are as hard to guess as those bytes. If the closure fails, its
@@ -140,6 +150,8 @@ rule, as [core/validity.stet](core/validity.stet) defines that.
   order, comes from exactly one series of picks.
 - **Rules are refused as allowing nothing only if that's so,** and rules that allow nothing never give
   a generator.
+- **A prefix is refused exactly when it contains a forbidden fragment,** unless an earlier reason
+  applies. The fragment named is the first in your list that it contains.
 - **A text that's refused as `ambiguous` really can be spelled in two ways.** It needn't be a valid
   string, so the refusal can come even if your other rules exclude that text.
 - **A request is refused as too large exactly when it's larger** than the total, or than what remains

@@ -9,7 +9,6 @@ import unicode
 import ./core/alphabet { Alphabet, symbols_at }
 import ./core/ambiguity
 import ./core/checker { Checker }
-import ./core/fragments
 import ./core/reader { Reader }
 import ./core/remaining as core_remaining { Remaining }
 import ./core/risk
@@ -110,13 +109,9 @@ pub fn Generator.new(rules: Rules) -> Generator fails RulesError {
     fail :ambiguous(text)
   }
 
-  // The graph only looks for a fragment as it adds a symbol, and a length of 0 adds none.
-  if alphabet.first_context(rules) == fragments.spoiled {
-    prove every symbols: List<Text> { not meets_rules(rules, symbols) } by {
-      validity.readings_agree(rules, symbols)
-    }
-
-    fail :nothing_allowed
+  checker = Checker.new(rules)
+  if checker.first_fragment_in(rules.prefix) is some(fragment) {
+    fail :fragment_in_prefix(fragment)
   }
 
   walks = Walks.new(states.graph(rules, alphabet), rules.length)
@@ -129,7 +124,7 @@ pub fn Generator.new(rules: Rules) -> Generator fails RulesError {
   if walks.total().is_zero() { fail :nothing_allowed }
 
   reader = Reader.new(alphabet.symbols, rules.separator)
-  Generator { alphabet, walks, checker: Checker.new(rules), reader }
+  Generator { alphabet, walks, checker, reader }
 }
 
 // Returns the exact number of strings that meet the rules.

@@ -2,7 +2,9 @@
 // states or counts, so a bug in those can't let a bad string out.
 
 import ./rules { Class, Rules }
-import ./validity { is_repeat, is_run, is_valid_spelling, meets_class, meets_rules }
+import ./validity {
+  is_clean, is_first_fragment_in, is_repeat, is_run, is_valid_spelling, meets_class, meets_rules,
+}
 
 // `members` has the symbols of each class. `fragments` has each forbidden one in its search form.
 pub type Checker {
@@ -50,8 +52,34 @@ pub fn Checker.text_if_valid(self, symbols: [Text]) -> Text? {
 
   var text = symbols.join(@rules.separator)
   text.insert(0, @rules.prefix)
+  if @has_fragment(text) { none } else { text }
+}
+
+// Returns the first of the rules' fragments that's in `text`, as the user wrote it.
+pub fn Checker.first_fragment_in(self, text: Str) -> Text? {
+  claim (result is none) == is_clean(@rules, text.bytes)
+  claim if result is some(fragment) { is_first_fragment_in(@rules, text.bytes, fragment) }
+
+  // This is quicker than a search for each fragment, if the text is long.
+  if not @has_fragment(text) { return none }
+
   searched = @rules.search_form(text)
-  if @fragment_sizes.any(size => @has_fragment_of_size(searched.bytes, size)) { none } else { text }
+  for at, fragment in @rules.forbidden {
+    invariant every earlier in @rules.forbidden[..at] {
+      not searched.bytes.contains(@rules.form_of(earlier.bytes))
+    }
+
+    if searched.contains(@rules.search_form(fragment)) { return fragment }
+  }
+
+  none
+}
+
+fn Checker.has_fragment(self, text: Str) -> Bool {
+  claim result == not is_clean(@rules, text.bytes)
+
+  searched = @rules.search_form(text)
+  @fragment_sizes.any(size => @has_fragment_of_size(searched.bytes, size))
 }
 
 fn fits_class(class: Class, members: Set<Text>, symbols: [Text]) -> Bool {
