@@ -1,7 +1,8 @@
 // Counts codes when many old ones are forbidden, with their prefix or without it.
 
+import random
 import randomstrings { Class, Generator, Rules, characters }
-import ./helpers { best_time }
+import ./helpers { best_time, word }
 
 // Forbids each of the codes too, with the prefix in front if `has_prefix` holds for its position.
 fn forbidding(rules: Rules, codes: [Text], has_prefix: fn(Size) -> Bool) -> Rules {
@@ -29,7 +30,41 @@ fn compare_forms(name: Str, rules: Rules, codes: [Text], total: Str) {
   if mixed > max(all, bare) * 2 { panic("a mixed list of {name} is too slow") }
 }
 
+// Forbids some of the rules' own strings, and gives the prefix to a drawn share of them.
+fn compare_shares(name: Str, rules: Rules, count: Size) {
+  var rng = random.new(1)
+  generator = Generator(rules)
+  drawn = generator.draw_batch(count, size => rng.bytes(size))
+  codes = drawn.map(code => copy code.trim_prefix(rules.prefix))
+  total = Generator(forbidding(rules, codes, _ => true)).total().decimal()
+  bare = time_to_count(forbidding(rules, codes, _ => false), total)
+  for share in [0.3, 0.7] {
+    mixed = time_to_count(forbidding(rules, codes, _ => rng.chance(share)), total)
+    Console.print("{name}: {bare} without the prefix, and {mixed} with it on {share} of them")
+    if mixed > bare * 2 { panic("a mixed list of {name} is too slow") }
+  }
+}
+
+fn compare_kinds() {
+  letters = Class { symbols: characters("ABCDEFGHJKLMNPQRSTUVWXYZ"), max_run: 3 }
+  digits = Class { symbols: characters("23456789"), min_count: 2 }
+  vouchers = Rules { length: 8, classes: [letters, digits], prefix: "SPRING-", max_repeat: 2 }
+  compare_shares("vouchers", Rules { ..vouchers, ignore_case: true }, 5000)
+
+  hex = Class { symbols: characters("0123456789abcdef") }
+  compare_shares("long keys", Rules { length: 24, classes: [hex], prefix: "key_" }, 1500)
+
+  words = Class { symbols: List.filled_by(20, n => word(n, 3)) }
+  compare_shares(
+    "passphrases",
+    Rules { length: 8, classes: [words], prefix: "My:", separator: "-" },
+    5000,
+  )
+}
+
 fn main() {
+  compare_kinds()
+
   digits = Rules {
     length: 10,
     classes: [Class { symbols: characters("0123456789") }],
