@@ -166,13 +166,13 @@ type Filter {
   matcher: Matcher,
   separator: Text,
   // The contexts that the groups have been split for.
-  met: List<Context> = [],
+  met: Set<Context> = Set(),
 }
 
 fn Filter.new(rules: Rules) -> Filter {
   proved require not rules.forbidden.has("")
 
-  claim result.is_for(rules) and result.met == []
+  claim result.is_for(rules) and result.met.is_empty()
 
   Filter {
     matcher: Matcher.new(rules.forbidden.map(fragment => rules.search_form(fragment))),
@@ -193,7 +193,7 @@ fn Filter.after(self, context: Context, symbol: Str) -> Context? {
 
 // Splits groups until the symbols in each have one effect on every context that a symbol can meet.
 fn Filter.split_groups(edit self, take unsplit: List<List<Symbol>>) -> List<List<Symbol>> {
-  proved require @matcher.is_ready(), @met == [], every group in unsplit { group.size > 0 }
+  proved require @matcher.is_ready(), @met.is_empty(), every group in unsplit { group.size > 0 }
 
   claim identical(@matcher, old @matcher) and @separator == old @separator
   claim refines(result, old unsplit) and @has_met([])
@@ -240,7 +240,7 @@ fn Filter.split_groups(edit self, take unsplit: List<List<Symbol>>) -> List<List
 
     proof parts_stay_split(self, split, groups, was_seen, seen)
     groups = split
-    @met.push(context)
+    @met.add(context)
   }
 
   groups
