@@ -90,6 +90,11 @@ pub fn Generator.new(rules: Rules) -> Generator fails RulesError {
     every symbols: List<Text> { not meets_rules(rules, symbols) }
   }
 
+  // An impossible minimum is refused before any symbols are grouped, or any strings are counted.
+  claim if rules.classes.any(class => class.min_count > rules.length) {
+    fails and Alphabet.new never called and Walks.new never called
+  }
+
   // No reason is given in place of an earlier one.
   claim if rules.forbidden.has("") { fails :empty_symbol or fails :empty_fragment }
   claim if fails :fragment_in_prefix(_) or fails :nothing_allowed {

@@ -1,6 +1,7 @@
 // Minimums that are more than the length, which have to be refused without counting.
 
-import randomstrings { Class, Generator, Rules }
+import random
+import randomstrings { Class, Generator, Rules, RulesError }
 import ./samples { strings_in_order }
 
 fn one_short(symbols: [Text], length: Size) -> Rules {
@@ -24,4 +25,37 @@ test "the other refusals come before an impossible minimum" {
   expect Generator(Rules { ..rules, forbidden: [""] }) fails :empty_fragment
   expect Generator(one_short(["A", ""], length)) fails :empty_symbol
   expect Generator(one_short(["car", "carpet", "pets", "s"], length)) fails :ambiguous("carpets")
+}
+
+// Two readings of xabcdabcd… never end together, and one has ever more symbols than the other.
+test "the search for two spellings doesn't go on to the whole length" {
+  rules = one_short(["x", "xa", "abcd", "bc", "da"], each(1_000_000_000, 1 << 55))
+  expect Generator(rules) fails :nothing_allowed
+}
+
+fn refusal(rules: Rules) -> RulesError {
+  _ = Generator(rules) catch reason { return reason }
+  panic("the rules were accepted")
+}
+
+// Such short words spell some text in two ways well before a length of 60, if they ever do.
+test "an impossible minimum is refused for the same reason at any great length" (seed: Int) {
+  var rng = random.new(seed)
+  for _ in 0..20 {
+    words = List.filled_by(rng.between(1, 5), _ => some_letters(edit rng))
+    short = Rules {
+      ..one_short(words, 60),
+      prefix: some_letters(edit rng),
+      separator: if rng.chance(0.3) { "a" } else { "" },
+      forbidden: List.filled_by(rng.below(2), _ => some_letters(edit rng)),
+    }
+
+    length = Size(rng.between(1 << 30, 1 << 55))
+    long = Rules { ..short, length, classes: one_short(words, length).classes }
+    expect refusal(long) == refusal(short)
+  }
+}
+
+fn some_letters(edit rng: random.Rng) -> Text {
+  List.filled_by(rng.between(1, 4), _ => if rng.chance(0.5) { "a" } else { "b" }).join("")
 }
