@@ -50,6 +50,7 @@ None.
 - Drawing doesn't slow down, get stuck or need more bytes because few strings remain.
 
 ### Limits
-- Counting has no limit on its work, and is slow for fragments that span words. Costly rules run out
-  of time or memory, even some that allow nothing, and near a length of 2^56 they can panic.
+- A class's minimum that's more than the length is refused without counting. Otherwise counting has
+  no limit on its work, and is slow for fragments that span words. Costly rules run out of time or
+  memory, even some that allow nothing, and near a length of 2^56 they can panic.
 - A draw needn't take constant time.

@@ -124,7 +124,8 @@ with `ignore_case`, it takes these times:
 The work grows with the combinations of minimum counts, runs and fragments, and the memory also grows
 with the square of the length. A 20-character password with four classes, a minimum and a run limit
 on each, and 500 fragments takes about 4 seconds to count. Dozens of classes with minimums won't fit
-in memory. The package sets no limit, so bound any rules that come from strangers.
+in memory. The package sets no limit, so bound any rules that come from strangers. Only a class whose
+`min_count` is more than the length is refused at once, however large they are.
 
 Starting a campaign from a million of the vouchers above, and then drawing 100,000 and 1,000 single
 ones, takes about 4 seconds. A draw never retries for a string that's been issued. It searches the

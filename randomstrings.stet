@@ -107,10 +107,8 @@ pub fn Generator.new(rules: Rules) -> Generator fails RulesError {
   if rules.classes.any(class => class.symbols.has("")) { fail :empty_symbol }
   if rules.forbidden.has("") { fail :empty_fragment }
 
-  alphabet = Alphabet.new(rules)
-  if ambiguity.find(alphabet.symbols, rules.separator, rules.length) is some(text) {
-    prove every symbol in alphabet.symbols { listed.has(symbol) }
-
+  if ambiguity.find(rules.classes.flat_map(class => class.symbols), rules.separator, rules.length)
+      is some(text) {
     fail :ambiguous(text)
   }
 
@@ -119,6 +117,11 @@ pub fn Generator.new(rules: Rules) -> Generator fails RulesError {
     fail :fragment_in_prefix(fragment)
   }
 
+  // Counting would find this too, but only after a row for each position.
+  if rules.classes.any(class => class.min_count > rules.length) { fail :nothing_allowed }
+
+  alphabet = Alphabet.new(rules)
+  prove every symbol in alphabet.symbols { listed.has(symbol) }
   walks = Walks.new(states.graph(rules, alphabet), rules.length)
   prove every symbols: List<Text> {
     if meets_rules(rules, symbols) { walks.count() > 0 }

@@ -11,9 +11,9 @@ part proofs/ambiguity
 data Readings { text: Text, gap: Size, ahead: Size, behind: Size }
 
 // Returns a text that can be read in two ways as the same number of symbols, up to `length`. The
-// symbols have to be distinct, and not empty.
+// symbols can't be empty, and one that's listed twice counts once.
 pub fn find(symbols: [Text], separator: Str, length: Size) -> Text? {
-  proved require symbols.all_distinct(symbol => symbol), not symbols.has("")
+  proved require not symbols.has("")
 
   claim if result is some(text) {
     is_ambiguous(symbols, separator, length, text.bytes)
@@ -24,8 +24,8 @@ pub fn find(symbols: [Text], separator: Str, length: Size) -> Text? {
   // With a separator after the last symbol too, a text is just these pieces end to end.
   unsorted = symbols.map(symbol => "{symbol}{separator}")
   prove every at, symbol in symbols { unsorted[at].bytes == symbol.bytes + separator.bytes }
-  prove unsorted.all_distinct(piece => piece)
-  pieces = unsorted.sorted()
+  var pieces = unsorted.sorted()
+  pieces.dedup()
   prove are_pieces_of(pieces, symbols, separator) and are_in_order(pieces)
 
   found = find_among(pieces, length)
