@@ -6,6 +6,9 @@
 
 part proofs/ambiguity
 
+// Past this length, a second search is made first, whose time doesn't depend on the length.
+const long_length = 100
+
 // Two readings, of `ahead` and `behind` symbols. The first spells `text`, and the second spells all
 // but its last `gap` bytes.
 data Readings { text: Text, gap: Size, ahead: Size, behind: Size }
@@ -48,6 +51,11 @@ fn find_among(pieces: [Text], length: Size) -> Text? {
     is_unambiguous(pieces, "", length)
   }
 
+  // Two readings that never end together can still go on for the whole length, one with ever more
+  // pieces than the other. If any two do end together, then each followed by the other has as many
+  // pieces, and the search below stops there at the latest.
+  if length > long_length and not can_end_together(pieces) { return none }
+
   var queue = first_readings(pieces)
   spec var all = queue.items()
   spec var done = 0
@@ -88,6 +96,50 @@ fn find_among(pieces: [Text], length: Size) -> Text? {
 
   proof search_missed_nothing(all, pieces, length)
   none
+}
+
+// Returns whether two readings can end together, even with different numbers of pieces. Each gap is
+// the end of a piece, and is only followed once.
+fn can_end_together(pieces: [Text]) -> Bool {
+  proved require are_in_order(pieces), not pieces.has("")
+
+  claim if not result {
+    every length: Size { is_unambiguous(pieces, "", length) }
+  }
+
+  var queue = first_readings(pieces), seen = Set<List<u8>>()
+  spec var all = queue.items()
+  spec var done = 0
+  while queue.pop_front() is some(readings) {
+    invariant 0 <= done <= all.size and queue.items() == all[done..]
+    invariant has_every_start(all, pieces) and every queued in all { queued.is_real(pieces) }
+    invariant every earlier in all[..done] { seen.has(earlier.gap_bytes()) }
+    invariant every gap in seen { stays_open(gap, all, pieces) }
+
+    prove readings == all[done]
+    spec done += 1
+    if readings.gap == 0 { return true }
+    if not seen.add(copy readings.unread()) { continue }
+
+    continuations = readings.continuations(pieces)
+    spec added = continuations
+    spec before = all
+    for at, next in take continuations {
+      invariant queue.items() == before[done..] + added[..at]
+
+      queue.push_back(next)
+    }
+
+    spec all = all + added
+    proof more_keeps_continued(before, added, pieces)
+    proof more_keeps_open(readings, before, added, seen, pieces)
+  }
+
+  prove every length: Size { is_unambiguous(pieces, "", length) } by {
+    search_missed_nothing(all, pieces, length)
+  }
+
+  false
 }
 
 // Returns each way for two readings to start with different pieces.

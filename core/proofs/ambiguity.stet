@@ -151,14 +151,19 @@ proof fn more_keeps_continued(all: [Readings], more: [Readings], pieces: [Text])
 }
 
 proof fn search_missed_nothing(all: [Readings], pieces: [Text], length: Int) {
-  require not pieces.has(""), has_every_start(all, pieces)
-  require every readings in all { readings.is_settled(all, pieces, length) }
+  require not pieces.has(""), has_every_start(all, pieces), is_exhausted(all, pieces, length)
 
   claim is_unambiguous(pieces, "", length)
 
   prove every pair: Pair { not pair.clashes(pieces, "", length) } by {
     pair_does_not_clash(all, pieces, length, pair.first, pair.second)
   }
+}
+
+// Whether either search has finished without finding anything.
+spec fn is_exhausted(all: [Readings], pieces: [Text], length: Int) -> Bool {
+  (every readings in all { readings.is_settled(all, pieces, length) })
+    or every readings in all { stays_open(readings.gap_bytes(), all, pieces) }
 }
 
 proof fn pair_does_not_clash(
@@ -168,8 +173,7 @@ proof fn pair_does_not_clash(
   first: [Text],
   second: [Text],
 ) {
-  require not pieces.has(""), has_every_start(all, pieces)
-  require every readings in all { readings.is_settled(all, pieces, length) }
+  require not pieces.has(""), has_every_start(all, pieces), is_exhausted(all, pieces, length)
   decreases first.size
 
   claim not Pair { first, second }.clashes(pieces, "", length)
@@ -190,7 +194,11 @@ proof fn pair_does_not_clash(
       prove every readings in all {
         not readings.can_end_with(ahead[1..], behind[1..], pieces, length)
       } by {
-        readings_never_end(all, pieces, length, readings, ahead[1..], behind[1..])
+        if every queued in all { queued.is_settled(all, pieces, length) } {
+          readings_never_end(all, pieces, length, readings, ahead[1..], behind[1..])
+        } else {
+          gap_never_closes(all, pieces, readings, ahead[1..], behind[1..])
+        }
       }
     }
   }
@@ -236,6 +244,63 @@ proof fn readings_never_end(
         } else {
           readings_never_end(all, pieces, length, next, second[1..], first)
         }
+      }
+    }
+  }
+}
+
+// The gap that's left once `piece` is added to the reading that's behind.
+spec fn gap_after(gap: [u8], piece: Text) -> [u8] {
+  if piece.size < gap.size { gap[piece.size..] } else { piece.bytes[gap.size..] }
+}
+
+// Whether the gap isn't closed, and each gap that it leads to has been queued.
+spec fn stays_open(gap: [u8], all: [Readings], pieces: [Text]) -> Bool {
+  gap.size > 0 and every piece in pieces {
+    if gap.starts_with(piece.bytes) or piece.bytes.starts_with(gap) {
+      any next in all { next.gap_bytes() == gap_after(gap, piece) }
+    }
+  }
+}
+
+proof fn more_keeps_open(
+  readings: Readings,
+  all: [Readings],
+  more: [Readings],
+  seen: Set<List<u8>>,
+  pieces: [Text],
+) {
+  require readings.gap_bytes().size > 0, readings.is_continued(more, pieces)
+  require every gap in seen { gap == readings.gap_bytes() or stays_open(gap, all, pieces) }
+
+  claim every gap in seen { stays_open(gap, all + more, pieces) }
+
+  prove stays_open(readings.gap_bytes(), more, pieces)
+}
+
+proof fn gap_never_closes(
+  all: [Readings],
+  pieces: [Text],
+  readings: Readings,
+  first: [Text],
+  second: [Text],
+) {
+  require all.has(readings), every queued in all { stays_open(queued.gap_bytes(), all, pieces) }
+  decreases first.size + second.size
+
+  spec gap = readings.gap_bytes()
+  spec closes =
+    Pair { first, second }.is_made_of(pieces) and gap + first.join("") == second.join("")
+
+  claim not closes
+
+  if closes and second.first() is some(piece) {
+    first_piece_comes_first(second)
+    if all.first_where(next => next.gap_bytes() == gap_after(gap, piece)) is some(next) {
+      if piece.size < gap.size {
+        gap_never_closes(all, pieces, next, first, second[1..])
+      } else {
+        gap_never_closes(all, pieces, next, second[1..], first)
       }
     }
   }
