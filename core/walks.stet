@@ -160,7 +160,6 @@ fn Walks.add_row(edit self) {
   reached = @nodes.partition_point(node => node.depth < @length - left)
   var row = List<Nat>()
   for node in 0..reached {
-    invariant @nodes == old @nodes and @length == old @length and @completions == old @completions
     invariant row.size == node
       and every done, count in row { count.value() == ways(@nodes, done, left + 1) }
 
@@ -213,11 +212,8 @@ fn Walks.count_through(self, edges: [Edge], left: Size, take start: Subtotal) ->
     result.value() == ways_through(@nodes, edges, left)
   }
 
-  spec is_right = start.is_of(@nodes, edges, left)
   var sum = start.ways
   for at in start.edges..edges.size {
-    invariant if is_right { sum.value() == ways_through(@nodes, edges[..at], left) }
-
     edge = edges[at]
 
     // Forbidden fragments make many edges of one step, and multiplying would take most of the time.

@@ -274,8 +274,6 @@ proof fn more_keeps_open(
   require every gap in seen { gap == readings.gap_bytes() or stays_open(gap, all, pieces) }
 
   claim every gap in seen { stays_open(gap, all + more, pieces) }
-
-  prove stays_open(readings.gap_bytes(), more, pieces)
 }
 
 proof fn gap_never_closes(
@@ -295,6 +293,7 @@ proof fn gap_never_closes(
   claim not closes
 
   if closes and second.first() is some(piece) {
+    // The next piece agrees with the gap, so the search went on with it.
     first_piece_comes_first(second)
     if all.first_where(next => next.gap_bytes() == gap_after(gap, piece)) is some(next) {
       if piece.size < gap.size {

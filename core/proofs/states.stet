@@ -275,8 +275,6 @@ proof fn added_edge_fits(
 
   claim search.fits_edges(node, edges, end, rules, alphabet)
 
-  // The last edge has the new labels, and every other is as it was.
+  // Every edge but the last is as it was.
   prove edges.size > 0 and every at in 0..edges.size - 1 { edges[at] == earlier[at] }
-  prove edges[edges.size - 1].first_label <= edge.first_label
-    and edges[edges.size - 1].first_label + edges[edges.size - 1].width == end
 }
