@@ -28,7 +28,16 @@ pub type Checker {
 pub fn Checker.new(take rules: Rules) -> Checker {
   claim result.rules == old rules
 
-  members = rules.classes.map(class => Set.of(class.symbols))
+  // With `map`, a constant's proof takes a long search, which an importer's prover may give up on.
+  var members = List<Set<Text>>()
+  for done, class in rules.classes {
+    invariant members.size == done and every at, listed in rules.classes[..done] {
+      every symbol: Text { members[at].has(symbol) == listed.symbols.has(symbol) }
+    }
+
+    members.push(Set.of(class.symbols))
+  }
+
   fragments = rules.forbidden.map(fragment => rules.search_form(fragment).into_bytes())
   fragment_sizes = Set<Size>.of(fragments.map(fragment => fragment.size))
   Checker { rules, members, fragments: Set.of(fragments), fragment_sizes }

@@ -13,6 +13,9 @@ release() {
   stet add "$package" local/randomstrings
   rm -f src/main.tests
   cat > src/main.stet
+
+  # This searches less than a release does, so it shows a proof that only just passes.
+  stet prove --fresh
   stet release
 }
 
