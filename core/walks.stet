@@ -201,6 +201,8 @@ inline fn Walks.last_subtotal(
   left: Size,
   is_passed: fn(Subtotal) -> Bool,
 ) -> Subtotal {
+  if @nodes[node].edges.size < many_edges { return Subtotal {} }
+
   subtotals = @subtotals.get((node, left)) else return Subtotal {}
   subtotals[..subtotals.partition_point(is_passed)].last() else Subtotal {}
 }
