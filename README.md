@@ -39,6 +39,9 @@ fn main() {
 }
 ```
 
+If your rules are fixed, you can keep the generator in a constant, as in
+`const pins = Generator(Rules { … })`. It's then counted when your program is built.
+
 [demo/main.stet](demo/main.stet) is a longer program. Build it with `stet build demo/main.stet -o tmp/demo`.
 
 ## Rules
@@ -114,18 +117,21 @@ voucher codes, or for passphrases from 7,776 words with a separator that no frag
 million such strings take 5 to 10 seconds.
 
 Counting is far slower if fragments can span words. If six such words are written as `AcornBadger`,
-with `ignore_case`, it takes these times:
+with `ignore_case`, it takes about this long:
 
 | | Counting | A batch of a million | A campaign from that batch |
 |-|-|-|-|
-| Run together | 3 seconds and 30 MB | 8 seconds | 11 seconds |
-| With `max_repeat` too | 16 seconds and 1.9 GB | 15 seconds | 23 seconds |
+| Run together | 3 seconds and 30 MB | 10 seconds | 15 seconds |
+| With `max_repeat` too | 16 seconds and 1.9 GB | 15 seconds | 25 seconds |
+
+Forbidding 100,000 old codes of ten digits takes about 6 seconds to count if some or all of them lack
+the prefix, and 1 second if they all have it.
 
 The work grows with the combinations of minimum counts, runs and fragments, and the memory also grows
 with the square of the length. A 20-character password with four classes, a minimum and a run limit
 on each, and 500 fragments takes about 4 seconds to count. Dozens of classes with minimums won't fit
-in memory. The package sets no limit, so bound any rules that come from strangers. Only a class whose
-`min_count` is more than the length is refused at once, however large they are.
+in memory. The package sets no limit, so bound any rules that come from strangers. But if any one
+class's `min_count` is more than the length, the rules are refused at once, however large the numbers.
 
 Starting a campaign from a million of the vouchers above, and then drawing 100,000 and 1,000 single
 ones, takes about 4 seconds. A draw never retries for a string that's been issued. It searches the
@@ -150,7 +156,7 @@ rule, as [core/validity.stet](core/validity.stet) defines that.
   picked as in a draw, with bytes of its own, from all that are left. Every possible batch, in every
   order, comes from exactly one series of picks.
 - **Rules are refused as allowing nothing only if that's so,** and rules that allow nothing never give
-  a generator.
+  a generator. A minimum that's more than the length is refused before counting begins.
 - **A prefix is refused exactly when it contains a forbidden fragment,** unless an earlier reason
   applies. The fragment named is the first in your list that it contains.
 - **A text that's refused as `ambiguous` really can be spelled in two ways.** It needn't be a valid
@@ -184,11 +190,14 @@ rule, as [core/validity.stet](core/validity.stet) defines that.
 **Only tested:**
 - That calls return. Small rules are compared with a model that tries every sequence, longer ones are
   drawn from, and a script runs rules of real size against known totals.
+- How long calls take, and that an impossible minimum is refused quickly at any length.
 - That `ignore_case` and `characters` treat Unicode as you'd expect, on a few examples.
-- That a prefix keeps the order of the strings, and that rules without one draw what they always have.
+- That a prefix keeps the order of the strings, and that rules draw what they always have, on a few
+  examples.
 - That a restarted campaign draws what the old one would have, and the list of invalid entries.
 - When a campaign gives a `SourceError`.
 - Every other risk of a collision, against the plain product and a calculation to 400 digits.
 
 A program that imports the package proves some of these claims again, which takes about a minute the
-first time. After you change a proof, run [slow/importer.sh](slow/importer.sh) to see that it still can.
+first time. After you change a proof, run [slow/importer.sh](slow/importer.sh) and
+[slow/constant.sh](slow/constant.sh) to see that it still can.
