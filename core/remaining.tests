@@ -1,6 +1,5 @@
 import random
-
-fn nat(number: Size) -> Nat { Nat.from_u64(u64(number)) }
+import /tests/helpers { nat }
 
 test "it agrees with a plain list, until nothing remains" (seed: Int) {
   var rng = random.new(seed)

@@ -2,7 +2,8 @@
 
 import random
 import randomstrings { Class, Generator, Rules, characters }
-import ./helpers { best_time, word }
+import /tests/samples { vouchers, word }
+import ./helpers { best_time }
 
 // Forbids each of the codes too, with the prefix in front if `has_prefix` holds for its position.
 fn forbidding(rules: Rules, codes: [Text], has_prefix: fn(Size) -> Bool) -> Rules {
@@ -46,10 +47,7 @@ fn compare_shares(name: Str, rules: Rules, count: Size) {
 }
 
 fn compare_kinds() {
-  letters = Class { symbols: characters("ABCDEFGHJKLMNPQRSTUVWXYZ"), max_run: 3 }
-  digits = Class { symbols: characters("23456789"), min_count: 2 }
-  vouchers = Rules { length: 8, classes: [letters, digits], prefix: "SPRING-", max_repeat: 2 }
-  compare_shares("vouchers", Rules { ..vouchers, ignore_case: true }, 5000)
+  compare_shares("vouchers", Rules { ..vouchers(), forbidden: [] }, 5000)
 
   hex = Class { symbols: characters("0123456789abcdef") }
   compare_shares("long keys", Rules { length: 24, classes: [hex], prefix: "key_" }, 1500)

@@ -3,19 +3,8 @@
 import big { Nat }
 import random
 import randomstrings { Campaign, Class, Generator, Rules }
-import ./helpers { best_time, word }
-
-fn capitalized(text: Str) -> Text { text[..1].upper_ascii() + text[1..] }
-
-fn run_together(word_count: Size, fragment_count: Size) -> Rules {
-  words = List.filled_by(word_count, n => capitalized(word(n, 5 + n % 4)))
-  Rules {
-    length: 6,
-    classes: [Class { symbols: words }],
-    forbidden: List.filled_by(fragment_count, n => word(n, 3 + n % 4)),
-    ignore_case: true,
-  }
-}
+import /tests/samples { run_together }
+import ./helpers { best_time }
 
 // These answers are from before drawing was made faster.
 fn check_numbers(generator: Generator) {

@@ -1,7 +1,7 @@
 // Counts and draws at the sizes of real use. The totals were worked out separately, in Python.
 
 import randomstrings { Class, Generator, Rules, characters }
-import ./helpers { word }
+import /tests/samples { word }
 
 fn try_batch(name: Str, rules: Rules, total: Str, count: Size) {
   start = Clock.monotonic()

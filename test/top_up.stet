@@ -1,20 +1,11 @@
 // Tops up campaigns at the sizes of real use.
 
 import big { Nat }
-import randomstrings { Campaign, Class, Generator, Rules, characters }
+import randomstrings { Campaign, Generator, Rules }
+import /tests/samples
 
 fn top_up_vouchers() {
-  vouchers = Generator(Rules {
-    length: 8,
-    classes: [
-      Class { symbols: characters("ABCDEFGHJKLMNPQRSTUVWXYZ"), max_run: 3 },
-      Class { symbols: characters("23456789"), min_count: 2 },
-    ],
-    max_repeat: 2,
-    forbidden: ["bad", "sex", "234"],
-    ignore_case: true,
-  })
-
+  vouchers = Generator(Rules { ..samples.vouchers(), prefix: "" })
   var issued = vouchers.draw_batch(1_000_000, size => Random.bytes(size))
   start = Clock.monotonic()
   var campaign = Campaign(vouchers, issued)
@@ -65,7 +56,7 @@ fn report(job: Str, start: MonotonicTime) {
 fn main() {
   top_up_vouchers()
 
-  pins = Generator(Rules { length: 6, classes: [Class { symbols: characters("0123456789") }] })
+  pins = samples.pins(6)
   draw_last_pins(pins)
   use_up_pins(pins, "zero", size => List.filled(size, 0))
   use_up_pins(pins, "fair", size => Random.bytes(size))

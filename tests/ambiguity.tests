@@ -1,10 +1,8 @@
 import random
 import randomstrings { Class, Generator, Rules, characters }
+import ./helpers { refusal, some_text }
 import ./model
-
-fn phrases(words: [Text], separator: Str, length: Size) -> Rules {
-  Rules { length, classes: [Class { symbols: words }], separator }
-}
+import ./samples { phrases }
 
 test "words that run together in two ways are refused, with an example" {
   words: List<Text> = ["car", "carpet", "pets", "s"]
@@ -38,10 +36,7 @@ test "symbols are refused exactly when two sequences spell one text" (seed: Int)
   var rng = random.new(seed)
   pieces: List<Text> = ["a", "é"]
   for separator in ["", "a", "aé"] {
-    words = List.filled_by(rng.between(2, 4), _ => {
-      List.filled_by(rng.between(1, 4), _ => pieces[rng.below(2)]).join("")
-    })
-
+    words = List.filled_by(rng.between(2, 4), _ => some_text(edit rng, pieces, 1, 4))
     rules = phrases(words, separator, rng.between(0, 5))
     if model.is_ambiguous(rules) {
       expect Generator(rules) fails :ambiguous(_)
@@ -52,23 +47,13 @@ test "symbols are refused exactly when two sequences spell one text" (seed: Int)
 }
 
 test "the refusal's message shows the example, and says what to do" {
-  _ = Generator(phrases(["yo-yo", "yo"], "-", 2)) catch refusal {
-    expect "{refusal}"
-      == `the symbols spell "yo-yo-yo" in two ways, so give the separator a character that's in no symbol`
-    return
-  }
-
-  panic("the words were accepted")
+  expect "{refusal(phrases(["yo-yo", "yo"], "-", 2))}"
+    == `the symbols spell "yo-yo-yo" in two ways, so give the separator a character that's in no symbol`
 }
 
 test "a separator that no word contains can still run into the words" {
-  _ = Generator(phrases(["pre", "pre-", "fix", "-fix"], "--", 2)) catch refusal {
-    expect "{refusal}"
-      == `the symbols spell "pre---fix" in two ways, so give the separator a character that's in no symbol`
-    return
-  }
-
-  panic("the words were accepted")
+  expect "{refusal(phrases(["pre", "pre-", "fix", "-fix"], "--", 2))}"
+    == `the symbols spell "pre---fix" in two ways, so give the separator a character that's in no symbol`
 }
 
 // Whether the rules already do what a refusal's message advises.
@@ -84,14 +69,13 @@ test "rules that follow the refusal's advice are never refused as ambiguous" (se
   var rng = random.new(seed)
   pieces: List<Text> = ["a", "é", "-"]
   for _ in 0..50 {
-    words = List.filled_by(rng.between(2, 8), _ => some_text(edit rng, pieces[..rng.between(2, 3)]))
-    separator = some_text(edit rng, pieces)
-    _ = Generator(phrases(words, separator, rng.between(2, 4))) catch refusal {
-      expect not follows_advice("{refusal}", words, separator)
+    words = List.filled_by(rng.between(2, 8), _ => {
+      some_text(edit rng, pieces[..rng.between(2, 3)], 1, 3)
+    })
+
+    separator = some_text(edit rng, pieces, 1, 3)
+    _ = Generator(phrases(words, separator, rng.between(2, 4))) catch reason {
+      expect not follows_advice("{reason}", words, separator)
     }
   }
-}
-
-fn some_text(edit rng: random.Rng, pieces: [Text]) -> Text {
-  List.filled_by(rng.between(1, 3), _ => pieces[rng.below(pieces.size)]).join("")
 }

@@ -1,20 +1,12 @@
 import big { Nat }
 import random
 import randomstrings { Campaign, Class, Generator, Rules, SourceError, TooFewRemaining }
+import ./helpers { OutOfBytes, nat, next_bytes }
 import ./model
-import ./samples { nat, nine_codes, pins }
-
-const nine: List<Text> = ["A1", "A2", "B1", "1A", "1B", "12", "2A", "2B", "21"]
+import ./samples { nine, nine_codes, pins }
 
 fn issued_of_nine(campaign: Campaign) -> List<Text> {
   nine.filter(text => campaign.is_issued(text))
-}
-
-data OutOfBytes {}
-
-fn next_bytes(edit supply: List<u8>, size: Size) -> List<u8> fails OutOfBytes {
-  if supply.size < size { fail OutOfBytes {} }
-  supply.split_off(supply.size - size)
 }
 
 fn seeded_batch(edit campaign: Campaign, count: Size, seed: Int) -> List<Text> {

@@ -1,8 +1,8 @@
 import big { Nat }
 import random
 import randomstrings { Class, Generator, Rules, RulesError, characters }
+import ./helpers { some_text, strings_in_order }
 import ./model
-import ./samples { strings_in_order }
 
 fn all_strings(generator: Generator) -> List<Text> { strings_in_order(generator).sorted() }
 
@@ -48,10 +48,7 @@ fn small_rules(edit rng: random.Rng, symbols: [Text]) -> Rules {
 
 // Adds a few short fragments, which are made of `letters`.
 fn with_fragments(edit rng: random.Rng, rules: Rules, letters: [Text]) -> Rules {
-  forbidden = List.filled_by(rng.between(1, 4), _ => {
-    List.filled_by(rng.between(2, 4), _ => letters[rng.below(letters.size)]).join("")
-  })
-
+  forbidden = List.filled_by(rng.between(1, 4), _ => some_text(edit rng, letters, 2, 4))
   Rules { ..rules, forbidden, ignore_case: rng.chance(0.5) }
 }
 
@@ -146,10 +143,7 @@ fn long_rules(edit rng: random.Rng, symbols: [Text], length: Size) -> Rules {
     max_run: if rng.chance(0.5) { rng.between(2, length + 1) } else { none },
   })
 
-  forbidden = List.filled_by(rng.below(5), _ => {
-    List.filled_by(rng.between(3, 8), _ => symbols[rng.below(symbols.size)]).join("")
-  })
-
+  forbidden = List.filled_by(rng.below(5), _ => some_text(edit rng, symbols, 3, 8))
   max_repeat: Size? = if rng.chance(0.5) { rng.between(1, length + 1) } else { none }
   Rules { length, classes, max_repeat, forbidden }
 }

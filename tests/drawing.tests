@@ -1,13 +1,8 @@
 import random
 import randomstrings { Class, Generator, Rules, SourceError, TooFewStrings, characters }
+import ./helpers { OutOfBytes, next_bytes }
 import ./model
-
-data OutOfBytes {}
-
-fn next_bytes(edit supply: List<u8>, size: Size) -> List<u8> fails OutOfBytes {
-  if supply.size < size { fail OutOfBytes {} }
-  supply.split_off(supply.size - size)
-}
+import ./samples { vouchers }
 
 // Letters and at least one digit.
 fn codes(length: Size) -> Rules {
@@ -138,17 +133,8 @@ test "the same rules and the same bytes give the same strings" (seed: Int) {
 
 // These were drawn before the rules had a prefix.
 test "rules without a prefix give the strings that they always have" {
-  letters = Class { symbols: characters("ABCDEFGHJKLMNPQRSTUVWXYZ"), max_run: 3 }
-  digits = Class { symbols: characters("23456789"), min_count: 2 }
-  vouchers = Rules {
-    length: 8,
-    classes: [letters, digits],
-    max_repeat: 2,
-    forbidden: ["bad", "sex", "234"],
-    ignore_case: true,
-  }
-
-  expect first_batch(vouchers) == ["3GY325WK", "LZP93SRL", "USB84LDK", "R5HL2VMM"]
+  expect first_batch(Rules { ..vouchers(), prefix: "" })
+    == ["3GY325WK", "LZP93SRL", "USB84LDK", "R5HL2VMM"]
 
   words = Class { symbols: ["ox", "yak", "emu", "gnu", "elk"] }
   expect first_batch(Rules { length: 4, classes: [words], separator: "-", forbidden: ["u-e"] })

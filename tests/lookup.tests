@@ -2,11 +2,12 @@
 
 import big { Nat }
 import randomstrings { Class, Generator, Rules }
-import ./samples { nat, nine_codes, pins }
+import ./helpers { nat }
+import ./samples { nine, nine_codes, pins }
 
 test "a valid string has the number that gives it" {
   generator = nine_codes()
-  for number, text in ["A1", "A2", "B1", "1A", "1B", "12", "2A", "2B", "21"] {
+  for number, text in nine {
     expect generator.number_of(text) == nat(number)
     expect generator.string_at(nat(number)) == text
   }

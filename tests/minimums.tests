@@ -1,8 +1,8 @@
 // Minimums that are more than the length, which have to be refused without counting.
 
 import random
-import randomstrings { Class, Generator, Rules, RulesError }
-import ./samples { strings_in_order }
+import randomstrings { Class, Generator, Rules }
+import ./helpers { refusal, some_text, strings_in_order }
 
 fn one_short(symbols: [Text], length: Size) -> Rules {
   Rules { length, classes: [Class { symbols, min_count: length + 1 }] }
@@ -33,29 +33,21 @@ test "the search for two spellings doesn't go on to the whole length" {
   expect Generator(rules) fails :nothing_allowed
 }
 
-fn refusal(rules: Rules) -> RulesError {
-  _ = Generator(rules) catch reason { return reason }
-  panic("the rules were accepted")
-}
-
 // Such short words spell some text in two ways well before a length of 60, if they ever do.
 test "an impossible minimum is refused for the same reason at any great length" (seed: Int) {
   var rng = random.new(seed)
+  letters: List<Text> = ["a", "b"]
   for _ in 0..20 {
-    words = List.filled_by(rng.between(1, 5), _ => some_letters(edit rng))
+    words = List.filled_by(rng.between(1, 5), _ => some_text(edit rng, letters, 1, 4))
     short = Rules {
       ..one_short(words, 60),
-      prefix: some_letters(edit rng),
+      prefix: some_text(edit rng, letters, 1, 4),
       separator: if rng.chance(0.3) { "a" } else { "" },
-      forbidden: List.filled_by(rng.below(2), _ => some_letters(edit rng)),
+      forbidden: List.filled_by(rng.below(2), _ => some_text(edit rng, letters, 1, 4)),
     }
 
     length = Size(rng.between(1 << 30, 1 << 55))
     long = Rules { ..short, length, classes: one_short(words, length).classes }
     expect refusal(long) == refusal(short)
   }
-}
-
-fn some_letters(edit rng: random.Rng) -> Text {
-  List.filled_by(rng.between(1, 4), _ => if rng.chance(0.5) { "a" } else { "b" }).join("")
 }

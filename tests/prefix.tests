@@ -1,9 +1,8 @@
 import big { Nat }
 import random
 import randomstrings { Campaign, Class, Generator, Rules, TooFewStrings, characters }
-import ./samples { nat, nine_codes, strings_in_order, vouchers }
-
-const nine: List<Text> = ["A1", "A2", "B1", "1A", "1B", "12", "2A", "2B", "21"]
+import ./helpers { nat, refusal, strings_in_order }
+import ./samples { nine, nine_codes, vouchers }
 
 test "every string begins with the prefix, and keeps its number" (seed: Int) {
   prefix = each("", "Go-")
@@ -118,23 +117,17 @@ test "a prefix that only begins a fragment allows nothing if every symbol would 
   expect strings_in_order(Generator(Rules { ..rules, length: 0 })) == ["BA"]
 }
 
-// Returns the message that the rules are refused with, or else their total.
-fn outcome(rules: Rules) -> Text {
-  generator = Generator(rules) catch refusal { return "{refusal}" }
-  "{generator.total()}"
-}
-
 test "a refusal names the fragment that's in the prefix, as it was written" {
   essex = Rules { ..vouchers(), prefix: "ESSEX-" }
-  expect outcome(essex) == `the prefix contains the forbidden fragment "sex"`
-  expect outcome(Rules { ..essex, ignore_case: false }) == "401906745216"
-  expect outcome(Rules { ..essex, forbidden: ["sEx"] })
+  expect "{refusal(essex)}" == `the prefix contains the forbidden fragment "sex"`
+  expect Generator(Rules { ..essex, ignore_case: false }).total() == nat(401_906_745_216)
+  expect "{refusal(Rules { ..essex, forbidden: ["sEx"] })}"
     == `the prefix contains the forbidden fragment "sEx"`
 }
 
 test "of several fragments in the prefix, the first in the list is named" {
   rules = Rules { ..vouchers(), prefix: "BADSEX-", forbidden: ["234", "sex", "bad"] }
-  expect outcome(rules) == `the prefix contains the forbidden fragment "sex"`
+  expect "{refusal(rules)}" == `the prefix contains the forbidden fragment "sex"`
 }
 
 test "only a fragment that's wholly in the prefix is named, even with a length of 0" {
@@ -145,7 +138,7 @@ test "only a fragment that's wholly in the prefix is named, even with a length o
     forbidden: ["BAD"],
   }
 
-  expect outcome(badge) == `the prefix contains the forbidden fragment "BAD"`
+  expect "{refusal(badge)}" == `the prefix contains the forbidden fragment "BAD"`
 
   across = Rules {
     length: 2,
@@ -154,7 +147,7 @@ test "only a fragment that's wholly in the prefix is named, even with a length o
     forbidden: ["BA", "BD"],
   }
 
-  expect outcome(across) == "no string meets all of the rules"
+  expect "{refusal(across)}" == "no string meets all of the rules"
 }
 
 test "an empty symbol, an empty fragment and two spellings are refused before the prefix" {
