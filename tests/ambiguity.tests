@@ -2,7 +2,10 @@ import random
 import randomstrings { Class, Generator, Rules, characters }
 import ./helpers { refusal, some_text }
 import ./model
-import ./samples { phrases }
+
+fn phrases(words: [Text], separator: Str, length: Size) -> Rules {
+  Rules { length, classes: [Class { symbols: words }], separator }
+}
 
 test "words that run together in two ways are refused, with an example" {
   words: List<Text> = ["car", "carpet", "pets", "s"]

@@ -12,6 +12,8 @@ pub fn strings_in_order(generator: Generator) -> List<Text> {
   found
 }
 
+pub fn sorted_strings(generator: Generator) -> List<Text> { strings_in_order(generator).sorted() }
+
 pub fn refusal(rules: Rules) -> RulesError {
   _ = Generator(rules) catch reason { return reason }
   panic("the rules were accepted")

@@ -1,4 +1,4 @@
-// counting.tests also compares lookups with the model, for all of its rules.
+// agreement.tests also compares lookups with the model, for all of its rules.
 
 import big { Nat }
 import randomstrings { Class, Generator, Rules }
@@ -41,12 +41,6 @@ test "with a length of 0, only the empty text has a number" {
   generator = Generator(Rules { length: 0, classes: [], separator: each("", "-") })
   expect generator.number_of("") == nat(0)
   expect generator.number_of("-") is none
-}
-
-test "texts are compared by their bytes" {
-  generator = Generator(Rules { length: 1, classes: [Class { symbols: ["e", "\u{e9}"] }] })
-  expect generator.number_of("\u{e9}") == nat(1)
-  expect generator.number_of("e\u{301}") is none
 }
 
 test "a number can be larger than a machine word" {

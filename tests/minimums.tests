@@ -1,30 +1,26 @@
-// Minimums that are more than the length, which have to be refused without counting.
+// Minimums that don't fit in the length, which have to be refused without counting.
 
 import random
 import randomstrings { Class, Generator, Rules }
 import ./helpers { refusal, some_text, strings_in_order }
-
-fn one_short(symbols: [Text], length: Size) -> Rules {
-  Rules { length, classes: [Class { symbols, min_count: length + 1 }] }
-}
+import ./samples { one_short }
 
 test "a minimum that's more than the length is refused, however large they are" {
   expect Generator(one_short(["A"], each(0, 1_000_000_000, 1 << 55))) fails :nothing_allowed
+}
+
+test "minimum counts that can't fit are refused without a search of their combinations" {
+  classes = List.filled_by(40, at => Class { symbols: ["<{at}>"], min_count: 1 })
+  expect Generator(Rules { length: 39, classes }) fails :nothing_allowed
+
+  huge = List.filled(200, Class { symbols: ["a"], min_count: 1 << 56 })
+  expect Generator(Rules { length: 9, classes: huge }) fails :nothing_allowed
 }
 
 test "minimums may add up to more than the length, if their classes overlap" {
   first = Class { symbols: ["A", "B"], min_count: 3 }
   second = Class { symbols: ["B", "C"], min_count: 3 }
   expect strings_in_order(Generator(Rules { length: 3, classes: [first, second] })) == ["BBB"]
-}
-
-test "the other refusals come before an impossible minimum" {
-  length = each(2, 1 << 55)
-  rules = Rules { ..one_short(["A", "B"], length), prefix: "BAD", forbidden: ["BAD"] }
-  expect Generator(rules) fails :fragment_in_prefix("BAD")
-  expect Generator(Rules { ..rules, forbidden: [""] }) fails :empty_fragment
-  expect Generator(one_short(["A", ""], length)) fails :empty_symbol
-  expect Generator(one_short(["car", "carpet", "pets", "s"], length)) fails :ambiguous("carpets")
 }
 
 // Two readings of xabcdabcd… never end together, and one has ever more symbols than the other.

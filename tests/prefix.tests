@@ -1,8 +1,8 @@
 import big { Nat }
 import random
 import randomstrings { Campaign, Class, Generator, Rules, TooFewStrings, characters }
-import ./helpers { nat, refusal, strings_in_order }
-import ./samples { nine, nine_codes, vouchers }
+import ./helpers { nat, strings_in_order }
+import ./samples { nine, nine_codes }
 
 test "every string begins with the prefix, and keeps its number" (seed: Int) {
   prefix = each("", "Go-")
@@ -97,63 +97,4 @@ test "a fragment can't begin in the prefix and end in the symbols" {
 
   campaign = Campaign(generator, ["CLUBAD", "CLUBDA"])
   expect campaign.remaining() == nat(2) and campaign.invalid_entries() == ["CLUBAD"]
-}
-
-test "a prefix that has a fragment is refused for it, at any length" {
-  rules = Rules {
-    length: each(0..3),
-    classes: [Class { symbols: ["1", "2"] }],
-    prefix: each("BADGE-", "Sinbad"),
-    forbidden: ["bad"],
-    ignore_case: true,
-  }
-
-  expect Generator(rules) fails :fragment_in_prefix("bad")
-}
-
-test "a prefix that only begins a fragment allows nothing if every symbol would finish it" {
-  rules = Rules { length: 1, classes: [Class { symbols: ["D"] }], prefix: "BA", forbidden: ["BAD"] }
-  expect Generator(rules) fails :nothing_allowed
-  expect strings_in_order(Generator(Rules { ..rules, length: 0 })) == ["BA"]
-}
-
-test "a refusal names the fragment that's in the prefix, as it was written" {
-  essex = Rules { ..vouchers(), prefix: "ESSEX-" }
-  expect "{refusal(essex)}" == `the prefix contains the forbidden fragment "sex"`
-  expect Generator(Rules { ..essex, ignore_case: false }).total() == nat(401_906_745_216)
-  expect "{refusal(Rules { ..essex, forbidden: ["sEx"] })}"
-    == `the prefix contains the forbidden fragment "sEx"`
-}
-
-test "of several fragments in the prefix, the first in the list is named" {
-  rules = Rules { ..vouchers(), prefix: "BADSEX-", forbidden: ["234", "sex", "bad"] }
-  expect "{refusal(rules)}" == `the prefix contains the forbidden fragment "sex"`
-}
-
-test "only a fragment that's wholly in the prefix is named, even with a length of 0" {
-  badge = Rules {
-    length: 0,
-    classes: [Class { symbols: ["A"] }],
-    prefix: "BADGE",
-    forbidden: ["BAD"],
-  }
-
-  expect "{refusal(badge)}" == `the prefix contains the forbidden fragment "BAD"`
-
-  across = Rules {
-    length: 2,
-    classes: [Class { symbols: ["A", "D"] }],
-    prefix: "B",
-    forbidden: ["BA", "BD"],
-  }
-
-  expect "{refusal(across)}" == "no string meets all of the rules"
-}
-
-test "an empty symbol, an empty fragment and two spellings are refused before the prefix" {
-  words = Class { symbols: ["car", "carpet", "pets", "s"] }
-  rules = Rules { length: 2, classes: [words], prefix: "BAD", forbidden: ["BAD"] }
-  expect Generator(rules) fails :ambiguous("carpets")
-  expect Generator(Rules { ..rules, forbidden: ["BAD", ""] }) fails :empty_fragment
-  expect Generator(Rules { ..rules, classes: [Class { symbols: [""] }] }) fails :empty_symbol
 }

@@ -36,8 +36,9 @@ pub fn pins(length: Size) -> Generator {
   Generator(Rules { length, classes: [Class { symbols: characters("0123456789") }] })
 }
 
-pub fn phrases(words: [Text], separator: Str, length: Size) -> Rules {
-  Rules { length, classes: [Class { symbols: words }], separator }
+// Rules whose one class has a minimum that's one more than the length.
+pub fn one_short(symbols: [Text], length: Size) -> Rules {
+  Rules { length, classes: [Class { symbols, min_count: length + 1 }] }
 }
 
 // So many capitalized words with nothing between them, and fragments that can span two of them.
