@@ -1,6 +1,6 @@
 import random
 import randomstrings { Class, Generator, Rules, characters }
-import ./helpers { refusal, some_text }
+import ./helpers { nat, refusal, some_text }
 import ./model
 
 fn phrases(words: [Text], separator: Str, length: Size) -> Rules {
@@ -22,6 +22,15 @@ test "a second reading only matters if it has as many symbols" {
   words: List<Text> = ["sun", "flower", "sunflower"]
   expect "{Generator(phrases(words, "", 2)).total()}" == "9"
   expect Generator(phrases(words, "", 3)) fails :ambiguous(_)
+}
+
+test "the answer is the same on both sides of the length at which the search changes" {
+  length = each(100, 101)
+  expect Generator(phrases(["x", "xa", "abcd", "bc", "da"], "", length)).total()
+    == nat(5).pow(length)
+  expect Generator(phrases(["sun", "flower", "sunflower"], "", length)) fails :ambiguous(
+    "sunflowersunflower"
+  )
 }
 
 test "a second reading is refused even if a fragment rules that text out" {

@@ -85,6 +85,32 @@ test "a request that fails, even partway, leaves the campaign as it was" (seed: 
   expect seeded_batch(edit campaign, 5, seed) == seeded_batch(edit fresh, 5, seed)
 }
 
+test "these bytes give this batch, and one that's out of range is passed over" {
+  var campaign = Campaign(nine_codes(), ["21", "A1", "1B"])
+  var supply: List<u8> = [4, 9, 1, 7]
+  expect campaign.draw_batch(3, size => next_bytes(edit supply, size)) == ["B1", "2B", "A2"]
+  expect supply.is_empty() and campaign.remaining() == nat(3)
+}
+
+// Answers 255 so many times, and then 0.
+fn stuck_bytes(edit calls: Int, stuck_calls: Int, size: Size) -> List<u8> {
+  calls += 1
+  List.filled(size, if calls <= stuck_calls { 255 } else { 0 })
+}
+
+test "a draw outlasts 127 unusable numbers" {
+  var campaign = Campaign(nine_codes(), ["21", "A1", "1B"]), calls = 0
+  expect campaign.draw(size => stuck_bytes(edit calls, 127, size)) == "A2"
+  expect calls == 128 and campaign.remaining() == nat(5)
+}
+
+test "a draw gives up after 128 unusable numbers" {
+  var campaign = Campaign(nine_codes(), ["21", "A1", "1B"]), calls = 0
+  expect campaign.draw(size => stuck_bytes(edit calls, 128, size)) fails SourceError.stuck
+  expect "{SourceError.stuck}" == "the random source gave 128 unusable numbers in a row"
+  expect calls == 128 and campaign.remaining() == nat(6)
+}
+
 test "a restarted campaign goes on as the old one would have" (seed: Int) {
   var rng = random.new(seed), issued: List<Text> = ["1B", "A1"]
   var campaign = Campaign(nine_codes(), issued)

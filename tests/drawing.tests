@@ -58,6 +58,7 @@ test "a source's own failure reaches the caller" {
 test "a source that returns too few bytes, or too many, is refused" {
   extra = each(-1, 1)
   expect Generator(codes(9)).draw(size => List.filled(size + extra, 0)) fails SourceError.wrong_size
+  expect "{SourceError.wrong_size}" == "the random source returned the wrong number of bytes"
 }
 
 test "a source that's stuck out of range doesn't hang the draw" {

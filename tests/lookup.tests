@@ -3,7 +3,7 @@
 import big { Nat }
 import randomstrings { Class, Generator, Rules }
 import ./helpers { nat }
-import ./samples { nine, nine_codes, pins }
+import ./samples { nine, nine_codes, pins, run_together }
 
 test "a valid string has the number that gives it" {
   generator = nine_codes()
@@ -47,4 +47,18 @@ test "a number can be larger than a machine word" {
   generator = pins(40)
   number = Nat.from_u64(7).pow(47)
   expect generator.number_of(generator.string_at(number) else "") == number
+}
+
+test "run-together words with a prefix and no repeats keep their numbers" {
+  set_time_limit(120s)
+
+  generator = Generator(Rules { ..run_together(1000, 200), length: 3, prefix: "my", max_repeat: 1 })
+  expect generator.total() == nat(412_869_819)
+  for (text, number) in [
+    ("myYzldtdkWewxgavRxytplye", 84_985_615),
+    ("myJzdiaohrFrleffkfIfacdtt", 340_077_064),
+  ] {
+    expect generator.number_of(text) == nat(number)
+    expect generator.string_at(nat(number)) == text
+  }
 }

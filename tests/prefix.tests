@@ -1,7 +1,7 @@
 import big { Nat }
 import random
 import randomstrings { Campaign, Class, Generator, Rules, TooFewStrings, characters }
-import ./helpers { nat, strings_in_order }
+import ./helpers { nat, refusal, strings_in_order }
 import ./samples { nine, nine_codes }
 
 test "every string begins with the prefix, and keeps its number" (seed: Int) {
@@ -97,4 +97,36 @@ test "a fragment can't begin in the prefix and end in the symbols" {
 
   campaign = Campaign(generator, ["CLUBAD", "CLUBDA"])
   expect campaign.remaining() == nat(2) and campaign.invalid_entries() == ["CLUBAD"]
+}
+
+test "a fragment that begins in the prefix can span several symbols, with a limit on repeats" {
+  generator = Generator(Rules {
+    length: 3,
+    classes: [Class { symbols: ["A", "B", "C"] }],
+    prefix: "X",
+    max_repeat: 1,
+    forbidden: ["XBC", "XCAB"],
+  })
+
+  expect strings_in_order(generator)
+    == ["XABA", "XABC", "XACB", "XACA", "XBAB", "XBAC", "XCBA", "XCBC", "XCAC"]
+  expect generator.number_of(each("XBCA", "XCAB")) is none
+  expect (generator.collision_risk(2) * 9.0 - 1.0).abs() <= 1e-11
+  expect generator.collision_risk(10) == 1.0
+}
+
+test "case is ignored in the prefix and across its end, where no separator goes" {
+  rules = Rules {
+    length: 1,
+    classes: [Class { symbols: ["ox", "yak"] }],
+    prefix: "ÉTÉ",
+    separator: "-",
+    forbidden: ["-", "éo"],
+  }
+
+  expect strings_in_order(Generator(rules)) == ["ÉTÉox", "ÉTÉyak"]
+
+  any_case = Rules { ..rules, ignore_case: true }
+  expect strings_in_order(Generator(any_case)) == ["ÉTÉyak"]
+  expect refusal(Rules { ..any_case, forbidden: ["-", "éo", "té"] }) == :fragment_in_prefix("té")
 }

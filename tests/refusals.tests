@@ -6,12 +6,15 @@ import ./helpers { nat, refusal, strings_in_order }
 import ./samples { one_short, vouchers }
 
 test "an empty symbol is refused" {
-  expect Generator(Rules { length: 2, classes: [Class { symbols: ["a", ""] }] }) fails :empty_symbol
+  rules = Rules { length: 2, classes: [Class { symbols: ["a", ""] }] }
+  expect Generator(rules) fails :empty_symbol
+  expect "{refusal(rules)}" == "a class has an empty symbol"
 }
 
 test "an empty fragment is refused" {
   rules = Rules { length: 2, classes: [Class { symbols: ["a"] }], forbidden: ["b", ""] }
   expect Generator(rules) fails :empty_fragment
+  expect "{refusal(rules)}" == "a forbidden fragment is empty, and every string contains that"
 }
 
 test "a prefix that has a fragment is refused for it, at any length" {
