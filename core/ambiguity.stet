@@ -215,32 +215,32 @@ fn Readings.continuations(self, pieces: [Text]) -> List<Readings> {
   found
 }
 
-// Returns the pieces that start with `prefix`, from a sorted list.
-fn starting_with(pieces: [Text], prefix: [u8]) -> [Text] {
+// Returns the pieces that start with `start`, from a sorted list.
+fn starting_with(pieces: [Text], start: [u8]) -> [Text] {
   from pieces
 
   proved require are_in_order(pieces)
 
-  claim every piece in result { pieces.has(piece) and piece.bytes.starts_with(prefix) }
+  claim every piece in result { pieces.has(piece) and piece.bytes.starts_with(start) }
   claim every piece in pieces {
-    if piece.bytes.starts_with(prefix) { result.has(piece) }
+    if piece.bytes.starts_with(start) { result.has(piece) }
   }
 
-  claim every at in 1..result.size { result[at].size > prefix.size }
+  claim every at in 1..result.size { result[at].size > start.size }
   claim every piece in pieces {
-    if piece.bytes == prefix { result.first() == piece }
+    if piece.bytes == start { result.first() == piece }
   }
 
-  rest = pieces[pieces.partition_point(piece => piece.bytes < prefix)..]
+  rest = pieces[pieces.partition_point(piece => piece.bytes < start)..]
   prove every i in 0..rest.size {
     every j in 0..i {
-      if rest[i].bytes.starts_with(prefix) { rest[j].bytes.starts_with(prefix) }
+      if rest[i].bytes.starts_with(start) { rest[j].bytes.starts_with(start) }
     }
   } by {
-    between_shares_prefix(prefix, rest[j].bytes, rest[i].bytes)
+    between_shares_start(start, rest[j].bytes, rest[i].bytes)
   }
 
-  rest[..rest.partition_point(piece => piece.bytes.starts_with(prefix))]
+  rest[..rest.partition_point(piece => piece.bytes.starts_with(start))]
 }
 
 // What ambiguity is.

@@ -12,16 +12,17 @@ pub const clear: Context = 0
 // The text has a fragment, and so does every text that starts with it.
 pub const spoiled: Context = 1
 
-// A node of the tree of fragments. `bytes[i]` leads to `children[i]`. For any other byte, try again
-// from `fallback`, which is the next longest ending.
-data Prefix { bytes: List<u8> = [], children: List<Context> = [], fallback: Context = clear }
+// A node of the tree of fragments, which stands for a text that some fragment starts with.
+// `bytes[i]` leads to `children[i]`. For any other byte, try again from `fallback`, which is the
+// next longest ending.
+data Node { bytes: List<u8> = [], children: List<Context> = [], fallback: Context = clear }
 
 pub type Matcher {
-  prefixes: List<Prefix>,
+  nodes: List<Node>,
   pub readonly fragments: ProofOnly<List<Text>>,
-  // The text of each prefix.
+  // The text of each node.
   texts: ProofOnly<List<List<u8>>> = proof_only([[], []]),
-  // The prefixes whose fallbacks have been set, in that order.
+  // The nodes whose fallbacks have been set, in that order.
   linked: ProofOnly<List<Context>> = proof_only([clear]),
 }
 
@@ -30,7 +31,7 @@ pub fn Matcher.new(fragments: [Text]) -> Matcher {
 
   claim result.fragments == fragments and result.is_ready()
 
-  var matcher = Matcher { prefixes: [Prefix {}, Prefix {}], fragments: proof_only(fragments) }
+  var matcher = Matcher { nodes: [Node {}, Node {}], fragments: proof_only(fragments) }
 
   // In this order, a fragment comes after those that it starts with, which make it redundant.
   sorted = fragments.sorted()
@@ -93,12 +94,12 @@ fn Matcher.after_byte(self, context: Context, byte: u8) -> Context {
     proof if is_usable { follow_byte(self, ending, byte) }
     if @child(ending, byte) is some(child) { return child }
     if ending == clear { return clear }
-    ending = @prefixes[ending].fallback
+    ending = @nodes[ending].fallback
   }
 }
 
 fn Matcher.child(self, parent: Context, byte: u8) -> Context? {
-  @prefixes[parent].children[try @prefixes[parent].bytes.find(byte)]
+  @nodes[parent].children[try @nodes[parent].bytes.find(byte)]
 }
 
 fn Matcher.insert(edit self, fragment: [u8]) {
@@ -116,7 +117,7 @@ fn Matcher.insert(edit self, fragment: [u8]) {
   var context = clear
   for at, byte in fragment {
     invariant @fragments == old @fragments and @is_unlinked_tree()
-    invariant @is_prefix(context) and @text_of(context) == fragment[..at]
+    invariant @is_node(context) and @text_of(context) == fragment[..at]
     invariant every other in @fragments {
       if (old self).has_path(other.bytes) { @has_path(other.bytes) }
     }
@@ -124,7 +125,7 @@ fn Matcher.insert(edit self, fragment: [u8]) {
     prove fragment[..at + 1] == fragment[..at] + [byte]
     prove opens(@fragments, fragment[..at + 1])
     prove if at == fragment.size - 1 { begins(@fragments, fragment[..at + 1]) }
-    proof if at < fragment.size - 1 { new_prefix_is_needed(self, context, fragment) }
+    proof if at < fragment.size - 1 { new_node_is_needed(self, context, fragment) }
     spec parent = context
     context = @child(context, byte) else @add_child(context, byte, at == fragment.size - 1)
     proof if context == spoiled { path_ends(self, parent, fragment) }
@@ -135,36 +136,37 @@ fn Matcher.insert(edit self, fragment: [u8]) {
 fn Matcher.add_child(edit self, parent: Context, byte: u8, ends_fragment: Bool) -> Context {
   spec text = (old @text_of(parent)) + [byte]
 
-  proved require @is_unlinked_tree(), @is_prefix(parent), not @bytes_of(parent).has(byte)
+  proved require @is_unlinked_tree(), @is_node(parent), not @bytes_of(parent).has(byte)
   proved require opens(@fragments, text), ends_fragment == begins(@fragments, text)
 
   claim @fragments == old @fragments and @is_unlinked_tree()
-  claim @is_prefix(parent) and @text_of(parent) + [byte] == text and @bytes_of(parent).has(byte)
+  claim @is_node(parent) and @text_of(parent) + [byte] == text and @bytes_of(parent).has(byte)
   claim if ends_fragment {
     result == spoiled
   } else {
-    @is_prefix(result) and @text_of(result) == text
+    @is_node(result) and @text_of(result) == text
   }
 
   claim every other in @fragments {
     if (old self).has_path(other.bytes) { @has_path(other.bytes) }
   }
 
-  child = if ends_fragment { spoiled } else { @prefixes.size }
+  child = if ends_fragment { spoiled } else { @nodes.size }
   if not ends_fragment {
     @texts = proof_only(@texts + [text])
-    @prefixes.push(Prefix {})
+    @nodes.push(Node {})
   }
 
-  @prefixes[parent].bytes.push(byte)
-  @prefixes[parent].children.push(child)
+  @nodes[parent].bytes.push(byte)
+  @nodes[parent].children.push(child)
 
   // These steps keep the search short enough for an importer, who doesn't get proofs/found.
   proof child_keeps_tree(old self, self, parent, byte, child)
   child
 }
 
-// Sets each fallback, shortest prefixes first, and cuts off those that end with a whole fragment.
+// Sets each fallback, nearest the root first, and cuts off each node whose text ends with a whole
+// fragment.
 fn Matcher.link(edit self) {
   proved require @is_unlinked_tree(), every fragment in @fragments { @has_path(fragment.bytes) }
 
@@ -178,7 +180,7 @@ fn Matcher.link(edit self) {
     invariant @is_linked_up_to(@linked.size - queue.size)
 
     spec position = @linked.size - queue.size - 1
-    for at in 0..@prefixes[parent].children.size {
+    for at in 0..@nodes[parent].children.size {
       // `after_byte` relies on this, since it uses the matcher while that's still being linked.
       invariant @fragments == old @fragments and @is_tree() and @is_complete() and @has_fallbacks()
       invariant 0 <= position < @linked.size and @linked[position] == parent
@@ -204,14 +206,14 @@ fn Matcher.link_child(edit self, parent: Context, at: Size) -> Context? {
   }
 
   claim @children_of(parent) == (old self).children_of(parent).with_item_at(at, result else spoiled)
-  claim every prefix in old @linked {
-    if (old self).is_cut(prefix) { @is_cut(prefix) }
+  claim every node in old @linked {
+    if (old self).is_cut(node) { @is_cut(node) }
   }
 
-  child = @prefixes[parent].children[at]
-  byte = @prefixes[parent].bytes[at]
+  child = @nodes[parent].children[at]
+  byte = @nodes[parent].bytes[at]
   prove if parent != clear { @is_ready_to(@text_of(@fallback_of(parent)).size) }
-  fallback = if parent == clear { clear } else { @after_byte(@prefixes[parent].fallback, byte) }
+  fallback = if parent == clear { clear } else { @after_byte(@nodes[parent].fallback, byte) }
   spec text = @text_of(parent) + [byte]
   prove @knows(fallback) and @meaning(fallback) == summary(@fragments, text[1..]) by {
     if parent != clear {
@@ -221,11 +223,11 @@ fn Matcher.link_child(edit self, parent: Context, at: Size) -> Context? {
 
   proof first_byte_or_later(@fragments, text)
   if child == spoiled or fallback == spoiled {
-    @prefixes[parent].children[at] = spoiled
+    @nodes[parent].children[at] = spoiled
     return none
   }
 
-  @prefixes[child].fallback = fallback
+  @nodes[child].fallback = fallback
   @linked = proof_only(@linked + [child])
   child
 }
@@ -254,11 +256,11 @@ pub spec fn Matcher.meaning(self, context: Int) -> List<u8>? {
 
 // Whether the context is one that the matcher can return.
 pub spec fn Matcher.knows(self, context: Int) -> Bool {
-  context == spoiled or any prefix in @linked { prefix == context }
+  context == spoiled or any node in @linked { node == context }
 }
 
 // Whether the matcher is fully built.
 pub spec fn Matcher.is_ready(self) -> Bool {
   opaque
-  @is_tree() and @is_complete() and @has_fallbacks() and every prefix in @linked { @is_cut(prefix) }
+  @is_tree() and @is_complete() and @has_fallbacks() and every node in @linked { @is_cut(node) }
 }

@@ -10,12 +10,12 @@ spec fn are_in_order(pieces: [Text]) -> Bool {
   }
 }
 
-proof fn between_shares_prefix(prefix: [u8], middle: [u8], last: [u8]) {
-  require not middle.less(prefix), middle.less(last), last.starts_with(prefix)
+proof fn between_shares_start(start: [u8], middle: [u8], last: [u8]) {
+  require not middle.less(start), middle.less(last), last.starts_with(start)
 
-  claim middle.starts_with(prefix)
+  claim middle.starts_with(start)
 
-  if prefix.size > 0 { between_shares_prefix(prefix[1..], middle[1..], last[1..]) }
+  if start.size > 0 { between_shares_start(start[1..], middle[1..], last[1..]) }
 }
 
 // What's found is real.

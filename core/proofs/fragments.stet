@@ -63,44 +63,42 @@ proof fn fragment_stays(fragments: [Text], text: [u8], more: [u8]) {
   if not begins(fragments, text) { fragment_stays(fragments, text[1..], more) }
 }
 
-// The tree of prefixes.
+// The tree of fragments.
 
-spec fn Matcher.is_prefix(self, context: Int) -> Bool {
-  0 <= context < @prefixes.size and context != spoiled
+spec fn Matcher.is_node(self, context: Int) -> Bool {
+  0 <= context < @nodes.size and context != spoiled
 }
 
-spec fn Matcher.text_of(self, prefix: Int) -> List<u8> {
-  if 0 <= prefix < @texts.size { @texts[prefix] } else { [] }
+spec fn Matcher.text_of(self, node: Int) -> List<u8> {
+  if 0 <= node < @texts.size { @texts[node] } else { [] }
 }
 
-spec fn Matcher.bytes_of(self, prefix: Int) -> [u8] {
-  if 0 <= prefix < @prefixes.size { @prefixes[prefix].bytes } else { [] }
+spec fn Matcher.bytes_of(self, node: Int) -> [u8] {
+  if 0 <= node < @nodes.size { @nodes[node].bytes } else { [] }
 }
 
-spec fn Matcher.children_of(self, prefix: Int) -> [Context] {
-  if 0 <= prefix < @prefixes.size { @prefixes[prefix].children } else { [] }
+spec fn Matcher.children_of(self, node: Int) -> [Context] {
+  if 0 <= node < @nodes.size { @nodes[node].children } else { [] }
 }
 
-spec fn Matcher.fallback_of(self, prefix: Int) -> Int {
-  if 0 <= prefix < @prefixes.size { @prefixes[prefix].fallback } else { clear }
+spec fn Matcher.fallback_of(self, node: Int) -> Int {
+  if 0 <= node < @nodes.size { @nodes[node].fallback } else { clear }
 }
 
-// Each prefix is the start of a fragment, and each of its children is one byte longer.
+// Each node's text is the start of a fragment, and each child's text is one byte longer.
 spec fn Matcher.is_tree(self) -> Bool {
-  @texts.size == @prefixes.size
-    and @prefixes.size >= 2
+  @texts.size == @nodes.size
+    and @nodes.size >= 2
     and @texts[clear].size == 0
     and @texts[spoiled].size == 0
     and (every text in @texts { not begins(@fragments, text) })
-    and (every prefix in 2..@texts.size {
-      @texts[prefix].size > 0 and opens(@fragments, @texts[prefix])
-    })
-    and every parent, prefix in @prefixes {
-      prefix.bytes.size == prefix.children.size and every at, child in prefix.children {
+    and (every node in 2..@texts.size { @texts[node].size > 0 and opens(@fragments, @texts[node]) })
+    and every parent, node in @nodes {
+      node.bytes.size == node.children.size and every at, child in node.children {
         if child == spoiled {
-          has_fragment(@fragments, @texts[parent] + [prefix.bytes[at]])
+          has_fragment(@fragments, @texts[parent] + [node.bytes[at]])
         } else {
-          child < @texts.size and @texts[child] == @texts[parent] + [prefix.bytes[at]]
+          child < @texts.size and @texts[child] == @texts[parent] + [node.bytes[at]]
         }
       }
     }
@@ -114,27 +112,27 @@ spec fn Matcher.is_unlinked_tree(self) -> Bool {
     and (every a in 2..@texts.size {
       every b in 2..a { @texts[a] != @texts[b] }
     })
-    and every parent, prefix in @prefixes {
-      every at, child in prefix.children {
-        if child == spoiled { begins(@fragments, @texts[parent] + [prefix.bytes[at]]) }
+    and every parent, node in @nodes {
+      every at, child in node.children {
+        if child == spoiled { begins(@fragments, @texts[parent] + [node.bytes[at]]) }
       }
     }
 }
 
-// Whether each prefix that `text` goes past has a child for the next byte of it.
+// Whether each node that `text` goes past has a child for the next byte of it.
 spec fn Matcher.has_path(self, text: [u8]) -> Bool {
-  every prefix, start in @texts {
-    if prefix != spoiled and start.size < text.size and text.starts_with(start) {
-      @bytes_of(prefix).has(text[start.size])
+  every node, start in @texts {
+    if node != spoiled and start.size < text.size and text.starts_with(start) {
+      @bytes_of(node).has(text[start.size])
     }
   }
 }
 
 // No child is missing.
 spec fn Matcher.is_complete(self) -> Bool {
-  every prefix, text in @texts {
+  every node, text in @texts {
     every byte: u8 {
-      if prefix != spoiled and opens(@fragments, text + [byte]) { @bytes_of(prefix).has(byte) }
+      if node != spoiled and opens(@fragments, text + [byte]) { @bytes_of(node).has(byte) }
     }
   }
 }
@@ -148,7 +146,7 @@ proof fn child_keeps_tree(
 ) {
   spec text = before.text_of(parent) + [byte]
 
-  require before.is_unlinked_tree(), before.is_prefix(parent), not before.bytes_of(parent).has(byte)
+  require before.is_unlinked_tree(), before.is_node(parent), not before.bytes_of(parent).has(byte)
   require opens(before.fragments, text), after.has_added(before, parent, byte, child)
 
   claim after.is_unlinked_tree()
@@ -182,18 +180,18 @@ spec fn Matcher.has_added(self, before: Matcher, parent: Int, byte: u8, child: C
   text = before.text_of(parent) + [byte]
   @fragments == before.fragments
     and @linked == before.linked
-    and @prefixes.size == @texts.size
+    and @nodes.size == @texts.size
     and (if begins(@fragments, text) {
       child == spoiled and @texts == before.texts
     } else {
       child == before.texts.size and @texts == before.texts + [text]
     })
-    and every at, prefix in @prefixes {
+    and every at, node in @nodes {
       if at == parent {
-        prefix.bytes == before.bytes_of(at) + [byte]
-          and prefix.children == before.children_of(at) + [child]
+        node.bytes == before.bytes_of(at) + [byte]
+          and node.children == before.children_of(at) + [child]
       } else {
-        prefix.bytes == before.bytes_of(at) and prefix.children == before.children_of(at)
+        node.bytes == before.bytes_of(at) and node.children == before.children_of(at)
       }
     }
 }
@@ -206,8 +204,8 @@ proof fn path_stays(
   child: Context,
   text: [u8],
 ) {
-  require before.texts.size == before.prefixes.size,
-    before.is_prefix(parent),
+  require before.texts.size == before.nodes.size,
+    before.is_node(parent),
     not before.bytes_of(parent).has(byte)
   require after.has_added(before, parent, byte, child), before.has_path(text)
 
@@ -217,8 +215,8 @@ proof fn path_stays(
   prove not text.starts_with(before.text_of(parent) + [byte])
 }
 
-proof fn new_prefix_is_needed(matcher: Matcher, parent: Context, fragment: [u8]) {
-  require matcher.is_tree(), matcher.is_prefix(parent)
+proof fn new_node_is_needed(matcher: Matcher, parent: Context, fragment: [u8]) {
+  require matcher.is_tree(), matcher.is_node(parent)
   require matcher.text_of(parent).size + 1 < fragment.size,
     fragment.starts_with(matcher.text_of(parent))
   require every other in matcher.fragments {
@@ -231,9 +229,9 @@ proof fn new_prefix_is_needed(matcher: Matcher, parent: Context, fragment: [u8])
     or not begins(matcher.fragments, fragment[..matcher.text_of(parent).size + 1])
 }
 
-// No prefix goes past a whole fragment.
+// No node goes past a whole fragment.
 proof fn path_ends(matcher: Matcher, parent: Context, fragment: [u8]) {
-  require matcher.is_unlinked_tree(), matcher.is_prefix(parent)
+  require matcher.is_unlinked_tree(), matcher.is_node(parent)
   require matcher.text_of(parent).size < fragment.size,
     fragment.starts_with(matcher.text_of(parent))
   require matcher.bytes_of(parent).has(fragment[matcher.text_of(parent).size])
@@ -244,67 +242,67 @@ proof fn path_ends(matcher: Matcher, parent: Context, fragment: [u8]) {
 
 // The links.
 
-// Each linked prefix is free of fragments, and falls back to the summary of all but its first byte.
+// Each linked node is free of fragments, and falls back to the summary of all but its first byte.
 spec fn Matcher.has_fallbacks(self) -> Bool {
-  @linked.has(clear) and every prefix in @linked {
-    @is_prefix(prefix)
-      and not has_fragment(@fragments, @text_of(prefix))
-      and (prefix == clear
-        or (@text_of(prefix).size > 0
-          and @knows(@fallback_of(prefix))
-          and @meaning(@fallback_of(prefix)) == summary(@fragments, @text_of(prefix)[1..])))
+  @linked.has(clear) and every node in @linked {
+    @is_node(node)
+      and not has_fragment(@fragments, @text_of(node))
+      and (node == clear
+        or (@text_of(node).size > 0
+          and @knows(@fallback_of(node))
+          and @meaning(@fallback_of(node)) == summary(@fragments, @text_of(node)[1..])))
   }
 }
 
 // Whether each child has been linked or cut off.
-spec fn Matcher.is_cut(self, prefix: Int) -> Bool {
-  every child in @children_of(prefix) { @knows(child) }
+spec fn Matcher.is_cut(self, node: Int) -> Bool {
+  every child in @children_of(node) { @knows(child) }
 }
 
-// The first `done` linked prefixes are cut. They're in order of size, and those that are left
+// The first `done` linked nodes are cut. They're in order of size, and those that are left
 // differ by a byte at most.
 spec fn Matcher.is_linked_up_to(self, done: Int) -> Bool {
-  every i, prefix in @linked {
-    (i >= done or @is_cut(prefix)) and every j in 0..i {
-      @text_of(@linked[j]).size <= @text_of(prefix).size
-        and (j < done or @text_of(prefix).size <= @text_of(@linked[j]).size + 1)
+  every i, node in @linked {
+    (i >= done or @is_cut(node)) and every j in 0..i {
+      @text_of(@linked[j]).size <= @text_of(node).size
+        and (j < done or @text_of(node).size <= @text_of(@linked[j]).size + 1)
     }
   }
 }
 
-// Whether the matcher can be used from prefixes of up to `size` bytes.
+// Whether the matcher can be used from nodes whose texts have up to `size` bytes.
 spec fn Matcher.is_ready_to(self, size: Int) -> Bool {
   @is_tree()
     and @is_complete()
     and @has_fallbacks()
-    and every prefix in @linked { @text_of(prefix).size > size or @is_cut(prefix) }
+    and every node in @linked { @text_of(node).size > size or @is_cut(node) }
 }
 
 // A byte leads to the child that has it. Without one, the fallback gives the same summary.
-proof fn follow_byte(matcher: Matcher, prefix: Context, byte: u8) {
+proof fn follow_byte(matcher: Matcher, node: Context, byte: u8) {
   require matcher.is_tree(), matcher.is_complete(), matcher.has_fallbacks()
-  require matcher.linked.has(prefix), matcher.is_cut(prefix)
+  require matcher.linked.has(node), matcher.is_cut(node)
 
-  spec reached = summary(matcher.fragments, matcher.text_of(prefix) + [byte])
-  spec fallback = matcher.fallback_of(prefix)
+  spec reached = summary(matcher.fragments, matcher.text_of(node) + [byte])
+  spec fallback = matcher.fallback_of(node)
 
-  claim if matcher.bytes_of(prefix).find(byte) is some(at) {
-    matcher.children_of(prefix).get(at) is some(child)
+  claim if matcher.bytes_of(node).find(byte) is some(at) {
+    matcher.children_of(node).get(at) is some(child)
       and matcher.knows(child)
       and matcher.meaning(child) == reached
-  } else if prefix == clear {
+  } else if node == clear {
     matcher.meaning(clear) == reached
   } else {
     matcher.knows(fallback)
       and fallback != spoiled
-      and matcher.text_of(fallback).size < matcher.text_of(prefix).size
+      and matcher.text_of(fallback).size < matcher.text_of(node).size
       and summary(matcher.fragments, matcher.text_of(fallback) + [byte]) == reached
   }
 
-  text = matcher.text_of(prefix)
-  if not matcher.bytes_of(prefix).has(byte) {
+  text = matcher.text_of(node)
+  if not matcher.bytes_of(node).has(byte) {
     first_byte_or_later(matcher.fragments, text + [byte])
-    if prefix != clear { skip_to_open_ending(matcher.fragments, text[1..], [byte]) }
+    if node != clear { skip_to_open_ending(matcher.fragments, text[1..], [byte]) }
   }
 }
 
