@@ -1,4 +1,5 @@
-// Sorts the symbols into groups that the rules can't tell apart, and gives each symbol a label.
+// Sorts the symbols into groups, and gives each symbol a label. The rules can't tell a group's
+// symbols apart, except by a fragment that begins in the prefix (see `Expansion` in states.stet).
 //
 // After a symbol, its group's first label means "the same again", and its own label stands for the
 // group's first symbol. So a limit on repeats doesn't need a state for each word of a long list.
@@ -63,18 +64,16 @@ pub fn Alphabet.new(rules: Rules) -> Alphabet {
   Alphabet { symbols, groups, group_starts, filter }
 }
 
-// Returns the context for the first symbol, which is spoiled if the prefix has a fragment.
+// Returns the context for the first symbol, which follows the prefix.
 pub fn Alphabet.first_context(self, rules: Rules) -> Context {
   proved require @fits(rules)
 
   claim @knows(result) and @meaning(result) == @ending_of(rules, [])
-  claim (result == fragments.spoiled) == not is_clean(rules, rules.prefix.bytes)
 
   @filter.matcher.after(fragments.clear, rules.search_form(rules.prefix))
 }
 
-// Returns whether each group's symbols all have one effect on this context. The groups decide the
-// order of the strings, so they're made without the prefix, which can lead to other contexts.
+// Returns whether each group's symbols all have one effect on this context.
 pub fn Alphabet.is_grouped_for(self, context: Context) -> Bool {
   claim if result { @has_met(@meaning(context)) }
 
@@ -109,7 +108,7 @@ pub fn Alphabet.spell(self, labels: [Size]) -> List<Text> {
       at == 0
     }
 
-    symbol = if previous is some(before) { @symbol_after(before, label) } else { label }
+    symbol = @symbol_after(previous, label)
     spelled.push(@symbols[symbol])
     previous = symbol
   }
@@ -126,18 +125,19 @@ pub fn Alphabet.labels(self, positions: [Size]) -> List<Size> {
   var labels = List<Size>()
   for at, position in positions {
     // Two symbols trade labels, so trading again undoes it.
-    labels.push(if at == 0 { position } else { @symbol_after(positions[at - 1], position) })
+    labels.push(@symbol_after(positions.get(at - 1), position))
   }
 
   labels
 }
 
-// Returns the position of the symbol that a label stands for, after the one at `previous`.
-pub fn Alphabet.symbol_after(self, previous: Size, label: Size) -> Size {
+// Returns the position of the symbol that a label stands for, after the one at `previous`, if any.
+pub fn Alphabet.symbol_after(self, previous: Size?, label: Size) -> Size {
   claim result == @traded(previous, label)
 
-  first = @group_starts[previous]
-  if label == first { previous } else if label == previous { first } else { label }
+  last = previous else return label
+  first = @group_starts[last]
+  if label == first { last } else if label == last { first } else { label }
 }
 
 // Lists each symbol once, with whether it's in each class.
@@ -356,15 +356,15 @@ pub spec fn Alphabet.group_start_of(self, symbol: Text) -> Int {
 
 spec fn Alphabet.position_of(self, symbol: Text) -> Int { @symbols.find(symbol) else 0 }
 
-// The position of the last symbol, or 0 if there's none.
-pub spec fn Alphabet.last_position(self, symbols: [Text]) -> Int {
-  if symbols.last() is some(last) { @position_of(last) } else { 0 }
+pub spec fn Alphabet.last_position(self, symbols: [Text]) -> Int? {
+  if symbols.last() is some(last) { @position_of(last) } else { none }
 }
 
-// The position of the symbol that a label stands for, after the one at `previous`.
-pub spec fn Alphabet.traded(self, previous: Int, label: Int) -> Int {
-  first = @group_starts.get(previous) else 0
-  if label == first { previous } else if label == previous { first } else { label }
+// The position of the symbol that a label stands for, after the one at `previous`, if any.
+pub spec fn Alphabet.traded(self, previous: Int?, label: Int) -> Int {
+  last = previous else return label
+  first = @group_starts.get(last) else 0
+  if label == first { last } else if label == last { first } else { label }
 }
 
 // The last symbol trades places with the first of its group.

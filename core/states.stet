@@ -22,15 +22,32 @@ data State {
   repeat: Repeat? = none,
   // How far the text has got into any forbidden fragment.
   context: Context,
-  // The position of the last symbol, but only in a context that the groups weren't made for. At the
-  // start it's then 0, since after that symbol no labels are traded.
-  previous: Size?,
+  expansion: Expansion,
+}
+
+// How a state's edges are found. There are two ways, because the groups decide the order of the
+// strings, and a prefix mustn't change that order. So the groups are made as if there were no
+// prefix, and they only fit the contexts that a string can reach without one.
+type Expansion =
+  // The groups fit the context, so one sample speaks for all of a group's symbols. This is the
+  // usual way, and the only one if there's no prefix. Every state that follows is expanded by group
+  // too.
+  | by_group
+  // Only the prefix leads to this context. A fragment that began there may tell a group's symbols
+  // apart, so each is tried on its own. Which symbol a label stands for depends on the symbol
+  // before, so this holds that one's position in the alphabet, or none at the start.
+  | by_symbol(Size?)
+
+// Returns how to expand the start, or a state that follows one that was expanded by symbol.
+fn expansion_at(context: Context, previous: Size?, alphabet: Alphabet) -> Expansion {
+  if alphabet.is_grouped_for(context) { :by_group } else { :by_symbol(previous) }
 }
 
 // The string ends with one symbol, so many `times` in a row. It's from the group at `group_start`.
 data Repeat { group_start: Size, times: Size }
 
-// Some labels of one group, each of which leaves the string ending with its symbol so many `times`.
+// Some labels of one group that a state treats alike. Each leaves the string ending with its symbol
+// so many `times`.
 data Move { first_label: Size, width: Size, times: Size }
 
 // Returns the states that a string can be in, in the order of a breadth-first search.
@@ -48,12 +65,7 @@ pub fn graph(rules: Rules, alphabet: Alphabet) -> List<Node> {
     invariant at == search.nodes.size or search.is_no_deeper_than(search.nodes[at].depth + 1)
     invariant every node in 0..at { search.is_expanded(node, rules, alphabet) }
 
-    edges = if search.states[at].previous is none {
-      search.edges_from(at, rules, alphabet)
-    } else {
-      search.edges_by_symbol(at, rules, alphabet)
-    }
-
+    edges = search.edges_from(at, rules, alphabet)
     search.nodes[at].edges = edges
     at += 1
   }
@@ -61,13 +73,13 @@ pub fn graph(rules: Rules, alphabet: Alphabet) -> List<Node> {
   search.nodes
 }
 
-// Returns a node's edges, and adds the states that they're the first to reach.
-fn Search.edges_from(edit self, node: Size, rules: Rules, alphabet: Alphabet) -> List<Edge> {
+// Returns a node's edges, and adds the states that they're the first to reach. Counting takes 2%
+// more instructions if this isn't inlined.
+inline fn Search.edges_from(edit self, node: Size, rules: Rules, alphabet: Alphabet) -> List<Edge> {
   proved require alphabet.fits(rules), alphabet.is_ready(), @is_in_order(rules, alphabet)
   proved require node < @nodes.size,
     @nodes[node].depth < @length,
     @is_no_deeper_than(@nodes[node].depth + 1)
-  proved require @states[node].previous is none
 
   claim @has_grown_from(old self) and (old @nodes).is_prefix_of(@nodes)
   claim @is_in_order(rules, alphabet) and @is_no_deeper_than(@nodes[node].depth + 1)
@@ -84,21 +96,16 @@ fn Search.edges_from(edit self, node: Size, rules: Rules, alphabet: Alphabet) ->
     prove group.start == labels_before(alphabet.groups, at)
       and group.size > 0
       and group.is_in.size == rules.classes.size
-    context = alphabet.context_after(state.context, group.sample) else continue
-    moves = state.moves(group)
-    for position, move in moves {
-      spec done = if position < 2 { moves[position].first_label } else { group.start + group.size }
-
+    var label = group.start
+    while label < group.start + group.size {
+      invariant group.start <= label <= group.start + group.size
       invariant @has_grown_from(old self) and (old @nodes).is_prefix_of(@nodes)
       invariant @is_in_order(rules, alphabet) and @is_no_deeper_than(depth)
-      invariant @fits_edges(node, edges, done, rules, alphabet)
+      invariant @fits_edges(node, edges, label, rules, alphabet)
 
-      if move.width == 0 { continue }
-      prove every label in move.first_label..move.first_label + move.width {
-        group.has(label) and state.times_after(group, label) == move.times
-      }
-
-      next = state.after(group, move.times, context, rules) else continue
+      move = state.move_from(label, group)
+      label += move.width
+      next = state.after_move(move, group, rules, alphabet) else continue
       spec before = self
       found = @node_for(next, depth)
       proof edges_still_fit(before, self, node, edges, move.first_label, rules, alphabet)
@@ -109,37 +116,6 @@ fn Search.edges_from(edit self, node: Size, rules: Rules, alphabet: Alphabet) ->
 
       // This keeps the search short enough for an importer, who doesn't get proofs/found.
       proof added_edge_fits(self, node, earlier, edge, edges, rules, alphabet)
-    }
-  }
-
-  edges
-}
-
-// Does what `edges_from` does, where a fragment that began in the prefix may tell a group's symbols
-// apart.
-fn Search.edges_by_symbol(edit self, node: Size, rules: Rules, alphabet: Alphabet) -> List<Edge> {
-  proved require alphabet.fits(rules), alphabet.is_ready(), @is_in_order(rules, alphabet)
-  proved require node < @nodes.size,
-    @nodes[node].depth < @length,
-    @is_no_deeper_than(@nodes[node].depth + 1)
-
-  claim @has_grown_from(old self) and (old @nodes).is_prefix_of(@nodes)
-  claim @is_in_order(rules, alphabet) and @is_no_deeper_than(@nodes[node].depth + 1)
-  claim @fits_edges(node, result, alphabet.symbols.size, rules, alphabet)
-
-  state = @states[node]
-  depth = @nodes[node].depth + 1
-  var edges = List<Edge>()
-  for at, group in alphabet.groups {
-    invariant @fits_edges(node, edges, labels_before(alphabet.groups, at), rules, alphabet)
-
-    for label in group.start..group.start + group.size {
-      invariant @is_in_order(rules, alphabet) and @is_no_deeper_than(depth)
-      invariant @fits_edges(node, edges, label, rules, alphabet)
-
-      next = state.after_label(group, label, rules, alphabet) else continue
-      target = @node_for(next, depth) else continue
-      add_edge(edit edges, Edge { first_label: label, width: 1, target })
     }
   }
 
@@ -167,31 +143,76 @@ fn State.start(rules: Rules, alphabet: Alphabet) -> State {
     missing: rules.classes.map(class => class.min_count),
     runs: List.filled(rules.classes.size, 0),
     context,
-    previous: if alphabet.is_grouped_for(context) { none } else { 0 },
+    expansion: expansion_at(context, none, alphabet),
   }
 }
 
-// Splits a group's labels into the one that repeats the last symbol, if any, and the others.
-fn State.moves(self, group: Group) -> [Move; 2] {
-  times = if @repeat is some(last) and last.group_start == group.start { last.times } else { 0 }
-  repeating = min(times, 1)
-  [
-    Move { first_label: group.start, width: repeating, times: times + 1 },
-    Move { first_label: group.start + repeating, width: group.size - repeating, times: 1 },
-  ]
+// Returns the group's labels from `label` on, for as long as this state treats them alike.
+fn State.move_from(self, label: Size, group: Group) -> Move {
+  proved require group.has(label)
+
+  claim result.first_label == label and @is_move(result, group)
+
+  // After one of a group's symbols, the group's first label repeats it.
+  if label == group.start and @repeat is some(last) and last.group_start == group.start {
+    return Move { first_label: label, width: 1, times: last.times + 1 }
+  }
+
+  width = match @expansion {
+    :by_group => group.start + group.size - label
+    :by_symbol(_) => 1
+  }
+
+  Move { first_label: label, width, times: 1 }
+}
+
+// Returns the state that each of the move's labels leads to, or none if they break a rule.
+fn State.after_move(self, move: Move, group: Group, rules: Rules, alphabet: Alphabet) -> State? {
+  proved require @is_shaped(rules), group.is_in.size == rules.classes.size, @is_move(move, group)
+  proved require alphabet.is_ready(), alphabet.knows(@context)
+
+  claim every label in move.first_label..move.first_label + move.width {
+    if result is some(next) {
+      @admits(group, label, rules, alphabet) and @steps_to(next, group, label, rules, alphabet)
+    } else {
+      not @admits(group, label, rules, alphabet)
+    }
+  }
+
+  claim if result is some(next) { next.is_shaped(rules) and alphabet.knows(next.context) }
+
+  (context, expansion) = match @expansion {
+    :by_group => (try alphabet.context_after(@context, group.sample), Expansion.by_group)
+    :by_symbol(previous) => {
+      position = alphabet.symbol_after(previous, move.first_label)
+      reached = try alphabet.context_after(@context, rules.search_form(alphabet.symbols[position]))
+      (reached, expansion_at(reached, position, alphabet))
+    }
+  }
+
+  @after(group, move.times, context, expansion, rules)
 }
 
 // Returns the state after one more symbol of `group`, which has then appeared so many `times` in a
 // row. Returns none if that breaks a rule.
-fn State.after(self, group: Group, times: Size, context: Context, rules: Rules) -> State? {
+fn State.after(
+  self,
+  group: Group,
+  times: Size,
+  context: Context,
+  expansion: Expansion,
+  rules: Rules,
+) -> State? {
   proved require @is_shaped(rules), group.is_in.size == rules.classes.size
 
   claim (result is none) == @breaks_limit(group, times, rules)
   claim if result is some(next) {
-    next.context == context and next.previous == @previous and @is_before(next, group, times, rules)
+    next.context == context
+      and next.expansion == expansion
+      and @is_before(next, group, times, rules)
   }
 
-  var next = State { ..self, context }
+  var next = State { ..self, context, expansion }
   if breakable(rules.max_repeat, rules.length) is some(limit) {
     if times > limit { return none }
     next.repeat = Repeat { group_start: group.start, times }
@@ -210,25 +231,6 @@ fn State.after(self, group: Group, times: Size, context: Context, rules: Rules) 
     }
   }
 
-  next
-}
-
-// Does what `after` does for one label of the group, by the very symbol that it stands for.
-fn State.after_label(self, group: Group, label: Size, rules: Rules, alphabet: Alphabet) -> State? {
-  proved require @is_shaped(rules), group.is_in.size == rules.classes.size, group.has(label)
-  proved require alphabet.is_ready(), alphabet.knows(@context)
-
-  claim (result is not none) == @admits(group, label, rules, alphabet)
-  claim if result is some(next) {
-    alphabet.knows(next.context) and @steps_to(next, group, label, rules, alphabet)
-  }
-
-  position = alphabet.symbol_after(@previous else panic("the state knows its last symbol"), label)
-  context = try alphabet.context_after(@context, rules.search_form(alphabet.symbols[position]))
-  [repeating, others] = @moves(group)
-  times = if label < others.first_label { repeating.times } else { others.times }
-  var next = try @after(group, times, context, rules)
-  next.previous = if alphabet.is_grouped_for(context) { none } else { position }
   next
 }
 

@@ -301,7 +301,7 @@ pub proof fn group_speaks_for(
     group.has(label)
 
   spec symbol = alphabet.symbol_for(earlier, label)
-  spec position = alphabet.last_position(earlier + [symbol])
+  spec position = alphabet.traded(alphabet.last_position(earlier), label)
   spec form = rules.form_of(symbol.bytes)
   spec ending = alphabet.ending_of(rules, earlier)
 
@@ -321,13 +321,11 @@ pub proof fn group_speaks_for(
       and alphabet.has_met(alphabet.past(ending, form))
   }
 
-  claim alphabet.traded(alphabet.last_position(earlier), label) == position
+  claim alphabet.last_position(earlier + [symbol]) == position
   claim alphabet.symbols.get(position) == symbol
 
   if earlier.last() is some(last) {
     label_has_a_group(alphabet, rules, alphabet.position_of(last))
-  } else {
-    label_has_a_group(alphabet, rules, 0)
   }
 
   swapped = alphabet.swapped(earlier, label)

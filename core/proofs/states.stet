@@ -18,6 +18,16 @@ spec fn State.times_after(self, group: Group, label: Int) -> Int {
   }
 }
 
+// Whether the move has some of the group's labels, and the state treats them all alike.
+spec fn State.is_move(self, move: Move, group: Group) -> Bool {
+  move.width > 0
+    and (@expansion is :by_group or move.width == 1)
+    and group.has(move.first_label)
+    and every label in move.first_label..move.first_label + move.width {
+      group.has(label) and @times_after(group, label) == move.times
+    }
+}
+
 spec fn State.breaks_limit(self, group: Group, times: Int, rules: Rules) -> Bool {
   (breakable(rules.max_repeat, rules.length) is some(limit) and times > limit)
     or any at in 0..rules.classes.size { @ends_run(group, at, rules) }
@@ -60,16 +70,16 @@ spec fn State.form_for(
   rules: Rules,
   alphabet: Alphabet,
 ) -> List<u8> {
-  previous = @previous else return group.sample.bytes
+  :by_symbol(previous) = @expansion else return group.sample.bytes
   symbol = alphabet.symbols.get(alphabet.traded(previous, label)) else return []
   rules.form_of(symbol.bytes)
 }
 
 // Whether `next` remembers the label's symbol, unless the groups can take over.
-spec fn State.has_previous_after(self, next: State, label: Int, alphabet: Alphabet) -> Bool {
-  previous = @previous else return next.previous is none
-  position = next.previous else return alphabet.has_met(alphabet.meaning(next.context))
-  position == alphabet.traded(previous, label)
+spec fn State.has_expansion_after(self, next: State, label: Int, alphabet: Alphabet) -> Bool {
+  :by_symbol(previous) = @expansion else return next.expansion is :by_group
+  :by_symbol(last) = next.expansion else return alphabet.has_met(alphabet.meaning(next.context))
+  last is some(position) and position == alphabet.traded(previous, label)
 }
 
 spec fn State.admits(self, group: Group, label: Int, rules: Rules, alphabet: Alphabet) -> Bool {
@@ -89,7 +99,7 @@ spec fn State.steps_to(
   @is_before(next, group, @times_after(group, label), rules)
     and alphabet.meaning(next.context)
       == alphabet.past(alphabet.meaning(@context), @form_for(group, label, rules, alphabet))
-    and @has_previous_after(next, label, alphabet)
+    and @has_expansion_after(next, label, alphabet)
 }
 
 spec fn State.leads_to(self, next: State, label: Int, rules: Rules, alphabet: Alphabet) -> Bool {
@@ -150,7 +160,7 @@ spec fn State.is_start(self, rules: Rules, alphabet: Alphabet) -> Bool {
 spec fn State.has_context_of(self, symbols: [Text], rules: Rules, alphabet: Alphabet) -> Bool {
   ending = alphabet.ending_of(rules, symbols)
   alphabet.meaning(@context) == ending
-    and if @previous is some(previous) {
+    and if @expansion is :by_symbol(previous) {
       previous == alphabet.last_position(symbols)
     } else {
       alphabet.has_met(ending)
