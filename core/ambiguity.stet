@@ -1,12 +1,23 @@
 // Looks for a text that two different sequences of symbols spell, as "a" + "bc" and "ab" + "c" do.
 // Such a text would be counted twice, be twice as likely, and could appear twice in a batch.
 //
-// This is the Sardinas-Patterson test, limited to sequences of one length. It grows two readings
-// that start differently, always adding to the one that's behind, to see if they can end together.
+// This is the Sardinas-Patterson test. It grows two readings that start differently, always adding
+// to the one that's behind, to see if they can end together. The one search has two goals. The
+// exact one gives the answer, but its time can grow with the length. So for a great length, the
+// looser one is tried first, and if even that finds nothing, there's nothing to find.
 
 part proofs/ambiguity
 
-// Past this length, a second search is made first, whose time doesn't depend on the length.
+// Which readings a search looks for, of those that end together.
+type Goal =
+  // They have the same number of pieces, up to this length. A gap is followed once for each
+  // difference in their numbers, which can grow until the length is used up.
+  | same_number(Size)
+  // They may have any numbers of pieces, so each gap is followed only once.
+  | any_numbers
+
+// No answer depends on this. It's a round number above the length of any real code or passphrase,
+// so those pay for just one search, and it's small enough for that search to end soon.
 const long_length = 100
 
 // Two readings, of `ahead` and `behind` symbols. The first spells `text`, and the second spells all
@@ -41,7 +52,7 @@ pub fn find(symbols: [Text], separator: Str, length: Size) -> Text? {
   (try found).trim_suffix(separator)
 }
 
-// The same search, for pieces that are sorted and have nothing between them.
+// Does what `find` does, for pieces that are sorted and have nothing between them.
 fn find_among(pieces: [Text], length: Size) -> Text? {
   proved require are_in_order(pieces), not pieces.has("")
 
@@ -51,32 +62,51 @@ fn find_among(pieces: [Text], length: Size) -> Text? {
     is_unambiguous(pieces, "", length)
   }
 
-  // Two readings that never end together can still go on for the whole length, one with ever more
-  // pieces than the other. If any two do end together, then each followed by the other has as many
-  // pieces, and the search below stops there at the latest.
-  if length > long_length and not can_end_together(pieces) { return none }
+  if length > long_length and search(pieces, :any_numbers) is none { return none }
+
+  // If the first search found two readings, then each followed by the other has as many pieces, so
+  // this one stops there at the latest.
+  search(pieces, :same_number(length))
+}
+
+// Returns the text of the first two readings that it finds to meet the goal, if any do.
+fn search(pieces: [Text], goal: Goal) -> Text? {
+  proved require are_in_order(pieces), not pieces.has("")
+
+  claim if result is some(text) and goal is :same_number(length) {
+    is_ambiguous(pieces, "", length, text.bytes)
+  }
+
+  claim if result is none {
+    every length: Size {
+      if goal.covers(length) { is_unambiguous(pieces, "", length) }
+    }
+  }
 
   var queue = first_readings(pieces)
   spec var all = queue.items()
   spec var done = 0
 
-  // What can follow depends only on the gap and the difference in symbols. The queue is in order of
-  // size, so the first readings to have those have the most room left.
+  // What can follow depends only on the gap and the lead. The queue is in order of size, so the
+  // first readings to have those have the most room left.
   var seen = Set<(List<u8>, Int)>()
   while queue.pop_front() is some(readings) {
     invariant 0 <= done <= all.size and queue.items() == all[done..] and is_by_size(all, done)
     invariant has_every_start(all, pieces) and every queued in all { queued.is_real(pieces) }
-    invariant every earlier in all[..done] { earlier.is_settled(all, pieces, length) }
+    invariant every earlier in all[..done] { earlier.is_settled(all, pieces, goal) }
     invariant every key in seen {
-      any earlier in all[..done] { earlier.has_key(key) and earlier.is_continued(all, pieces) }
+      any earlier in all[..done] {
+        earlier.has_key(key, goal) and earlier.is_continued(all, pieces)
+      }
     }
 
     prove readings == all[done]
     spec done += 1
-    if max(readings.ahead, readings.behind) > length { continue }
-    if readings.gap == 0 and readings.ahead == readings.behind { return readings.text }
+    if readings.are_too_long_for(goal) { continue }
+    lead = readings.lead(goal)
+    if readings.gap == 0 and lead == 0 { return readings.text }
 
-    if seen.add((copy readings.unread(), readings.ahead - readings.behind)) {
+    if seen.add((copy readings.unread(), lead)) {
       continuations = readings.continuations(pieces)
       spec added = continuations
       spec before = all
@@ -91,55 +121,23 @@ fn find_among(pieces: [Text], length: Size) -> Text? {
       prove readings.is_continued(all, pieces)
     }
 
-    prove readings.is_continued(all, pieces)
+    prove readings.is_settled(all, pieces, goal)
   }
 
-  proof search_missed_nothing(all, pieces, length)
+  proof search_missed_nothing(all, pieces, goal)
   none
 }
 
-// Returns whether two readings can end together, even with different numbers of pieces. Each gap is
-// the end of a piece, and is only followed once.
-fn can_end_together(pieces: [Text]) -> Bool {
-  proved require are_in_order(pieces), not pieces.has("")
+fn Readings.are_too_long_for(self, goal: Goal) -> Bool {
+  goal is :same_number(length) and max(@ahead, @behind) > length
+}
 
-  claim if not result {
-    every length: Size { is_unambiguous(pieces, "", length) }
+// Returns how many more pieces the reading that's ahead has, or 0 if the goal ignores that.
+fn Readings.lead(self, goal: Goal) -> Int {
+  match goal {
+    :same_number(_) => @ahead - @behind
+    :any_numbers => 0
   }
-
-  var queue = first_readings(pieces), seen = Set<List<u8>>()
-  spec var all = queue.items()
-  spec var done = 0
-  while queue.pop_front() is some(readings) {
-    invariant 0 <= done <= all.size and queue.items() == all[done..]
-    invariant has_every_start(all, pieces) and every queued in all { queued.is_real(pieces) }
-    invariant every earlier in all[..done] { seen.has(earlier.gap_bytes()) }
-    invariant every gap in seen { stays_open(gap, all, pieces) }
-
-    prove readings == all[done]
-    spec done += 1
-    if readings.gap == 0 { return true }
-    if not seen.add(copy readings.unread()) { continue }
-
-    continuations = readings.continuations(pieces)
-    spec added = continuations
-    spec before = all
-    for at, next in take continuations {
-      invariant queue.items() == before[done..] + added[..at]
-
-      queue.push_back(next)
-    }
-
-    spec all = all + added
-    proof more_keeps_continued(before, added, pieces)
-    proof more_keeps_open(readings, before, added, seen, pieces)
-  }
-
-  prove every length: Size { is_unambiguous(pieces, "", length) } by {
-    search_missed_nothing(all, pieces, length)
-  }
-
-  false
 }
 
 // Returns each way for two readings to start with different pieces.

@@ -122,13 +122,21 @@ spec fn Readings.is_continued(self, all: [Readings], pieces: [Text]) -> Bool {
   }
 }
 
-spec fn Readings.is_settled(self, all: [Readings], pieces: [Text], length: Int) -> Bool {
-  max(@ahead, @behind) > length
-    or ((@gap_bytes().size > 0 or @ahead != @behind) and @is_continued(all, pieces))
+// Whether all that can follow `other` can follow these too.
+spec fn Readings.stand_for(self, other: Readings, goal: Goal) -> Bool {
+  @gap_bytes() == other.gap_bytes() and @lead(goal) == other.lead(goal) and @size() <= other.size()
 }
 
-spec fn Readings.has_key(self, key: (List<u8>, Int)) -> Bool {
-  key.0 == @gap_bytes() and key.1 == @ahead - @behind
+// Whether the search has dealt with these readings, and they don't meet its goal.
+spec fn Readings.is_settled(self, all: [Readings], pieces: [Text], goal: Goal) -> Bool {
+  @are_too_long_for(goal)
+    or ((@gap_bytes().size > 0 or @lead(goal) != 0) and any twin in all {
+      twin.stand_for(self, goal) and twin.is_continued(all, pieces)
+    })
+}
+
+spec fn Readings.has_key(self, key: (List<u8>, Int), goal: Goal) -> Bool {
+  key.0 == @gap_bytes() and key.1 == @lead(goal)
 }
 
 // They're in order of size, and those after the first `done` differ by 1 at most.
@@ -150,37 +158,45 @@ proof fn more_keeps_continued(all: [Readings], more: [Readings], pieces: [Text])
   claim if has_every_start(all, pieces) { has_every_start(all + more, pieces) }
 }
 
-proof fn search_missed_nothing(all: [Readings], pieces: [Text], length: Int) {
-  require not pieces.has(""), has_every_start(all, pieces), is_exhausted(all, pieces, length)
+// Whether a search for this goal would find any clash of up to `length` pieces.
+spec fn Goal.covers(self, length: Int) -> Bool {
+  if self is :same_number(most) { length <= most } else { true }
+}
 
-  claim is_unambiguous(pieces, "", length)
+proof fn search_missed_nothing(all: [Readings], pieces: [Text], goal: Goal) {
+  require not pieces.has(""), has_every_start(all, pieces), is_exhausted(all, pieces, goal)
 
-  prove every pair: Pair { not pair.clashes(pieces, "", length) } by {
-    pair_does_not_clash(all, pieces, length, pair.first, pair.second)
+  claim every length: Size {
+    if goal.covers(length) { is_unambiguous(pieces, "", length) }
+  } by {
+    prove every pair: Pair { not pair.clashes(pieces, "", length) } by {
+      pair_does_not_clash(all, pieces, goal, length, pair.first, pair.second)
+    }
   }
 }
 
-// Whether either search has finished without finding anything.
-spec fn is_exhausted(all: [Readings], pieces: [Text], length: Int) -> Bool {
-  (every readings in all { readings.is_settled(all, pieces, length) })
-    or every readings in all { stays_open(readings.gap_bytes(), all, pieces) }
+// Whether the search has finished without finding anything.
+spec fn is_exhausted(all: [Readings], pieces: [Text], goal: Goal) -> Bool {
+  every readings in all { readings.is_settled(all, pieces, goal) }
 }
 
 proof fn pair_does_not_clash(
   all: [Readings],
   pieces: [Text],
+  goal: Goal,
   length: Int,
   first: [Text],
   second: [Text],
 ) {
-  require not pieces.has(""), has_every_start(all, pieces), is_exhausted(all, pieces, length)
+  require not pieces.has(""), has_every_start(all, pieces), is_exhausted(all, pieces, goal)
+  require goal.covers(length)
   decreases first.size
 
   claim not Pair { first, second }.clashes(pieces, "", length)
 
   if Pair { first, second }.clashes(pieces, "", length) {
     if first[0].size == second[0].size {
-      pair_does_not_clash(all, pieces, length, first[1..], second[1..])
+      pair_does_not_clash(all, pieces, goal, length, first[1..], second[1..])
     } else {
       (ahead, behind) = if first[0].size > second[0].size {
         (first, second)
@@ -192,114 +208,56 @@ proof fn pair_does_not_clash(
       same_start(behind[0].bytes, behind[1..].join(""), ahead[0].bytes, ahead[1..].join(""))
       prove has_start(all, behind[0], ahead[0])
       prove every readings in all {
-        not readings.can_end_with(ahead[1..], behind[1..], pieces, length)
+        not readings.can_end_with(ahead[1..], behind[1..], pieces, goal)
       } by {
-        if every queued in all { queued.is_settled(all, pieces, length) } {
-          readings_never_end(all, pieces, length, readings, ahead[1..], behind[1..])
-        } else {
-          gap_never_closes(all, pieces, readings, ahead[1..], behind[1..])
-        }
+        readings_never_end(all, pieces, goal, readings, ahead[1..], behind[1..])
       }
     }
   }
 }
 
-// Whether the readings end together, once `first` is added to the one that's ahead and `second` to
+// Whether the readings meet the goal, once `first` is added to the one that's ahead and `second` to
 // the other.
 spec fn Readings.can_end_with(
   self,
   first: [Text],
   second: [Text],
   pieces: [Text],
-  length: Int,
+  goal: Goal,
 ) -> Bool {
   Pair { first, second }.is_made_of(pieces)
-    and @ahead + first.size == @behind + second.size
-    and @ahead + first.size <= length
     and @gap_bytes() + first.join("") == second.join("")
+    and match goal {
+      :same_number(length) =>
+        @ahead + first.size == @behind + second.size and @ahead + first.size <= length
+      :any_numbers => true
+    }
 }
 
 proof fn readings_never_end(
   all: [Readings],
   pieces: [Text],
-  length: Int,
+  goal: Goal,
   readings: Readings,
   first: [Text],
   second: [Text],
 ) {
-  require not pieces.has(""), all.has(readings)
-  require every queued in all { queued.is_settled(all, pieces, length) }
+  require not pieces.has(""), all.has(readings), is_exhausted(all, pieces, goal)
   decreases first.size + second.size
 
-  claim not readings.can_end_with(first, second, pieces, length)
+  claim not readings.can_end_with(first, second, pieces, goal)
 
-  if readings.can_end_with(first, second, pieces, length) {
-    gap = readings.gap_bytes()
-    if second.first() is some(piece) {
-      // The next piece agrees with the gap, so the search went on with it.
-      first_piece_comes_first(second)
-      if all.first_where(next => readings.leads_to(next, piece)) is some(next) {
-        if piece.size < gap.size {
-          readings_never_end(all, pieces, length, next, first, second[1..])
-        } else {
-          readings_never_end(all, pieces, length, next, second[1..], first)
-        }
-      }
-    }
-  }
-}
-
-// The gap that's left once `piece` is added to the reading that's behind.
-spec fn gap_after(gap: [u8], piece: Text) -> [u8] {
-  if piece.size < gap.size { gap[piece.size..] } else { piece.bytes[gap.size..] }
-}
-
-// Whether the gap isn't closed, and each gap that it leads to has been queued.
-spec fn stays_open(gap: [u8], all: [Readings], pieces: [Text]) -> Bool {
-  gap.size > 0 and every piece in pieces {
-    if gap.starts_with(piece.bytes) or piece.bytes.starts_with(gap) {
-      any next in all { next.gap_bytes() == gap_after(gap, piece) }
-    }
-  }
-}
-
-proof fn more_keeps_open(
-  readings: Readings,
-  all: [Readings],
-  more: [Readings],
-  seen: Set<List<u8>>,
-  pieces: [Text],
-) {
-  require readings.gap_bytes().size > 0, readings.is_continued(more, pieces)
-  require every gap in seen { gap == readings.gap_bytes() or stays_open(gap, all, pieces) }
-
-  claim every gap in seen { stays_open(gap, all + more, pieces) }
-}
-
-proof fn gap_never_closes(
-  all: [Readings],
-  pieces: [Text],
-  readings: Readings,
-  first: [Text],
-  second: [Text],
-) {
-  require all.has(readings), every queued in all { stays_open(queued.gap_bytes(), all, pieces) }
-  decreases first.size + second.size
-
-  spec gap = readings.gap_bytes()
-  spec closes =
-    Pair { first, second }.is_made_of(pieces) and gap + first.join("") == second.join("")
-
-  claim not closes
-
-  if closes and second.first() is some(piece) {
-    // The next piece agrees with the gap, so the search went on with it.
+  if readings.can_end_with(first, second, pieces, goal) and second.first() is some(piece) {
+    // The next piece agrees with the gap, so the search went on with it, from these readings or
+    // from others that stand for them.
     first_piece_comes_first(second)
-    if all.first_where(next => next.gap_bytes() == gap_after(gap, piece)) is some(next) {
-      if piece.size < gap.size {
-        gap_never_closes(all, pieces, next, first, second[1..])
+    if all.first_where(twin => twin.stand_for(readings, goal) and twin.is_continued(all, pieces))
+          is some(twin)
+        and all.first_where(next => twin.leads_to(next, piece)) is some(next) {
+      if piece.size < readings.gap_bytes().size {
+        readings_never_end(all, pieces, goal, next, first, second[1..])
       } else {
-        gap_never_closes(all, pieces, next, second[1..], first)
+        readings_never_end(all, pieces, goal, next, second[1..], first)
       }
     }
   }
@@ -361,7 +319,7 @@ proof fn pairs_agree(pieces: Pair, symbols: Pair, separator: Str) {
 
   pieces_spell_symbols(pieces.first, symbols.first, separator)
 
-  // The same goes for the other sequence.
+  // The second sequence is spelled in the same way.
   pieces_spell_symbols(pieces.second, symbols.second, separator)
 }
 
