@@ -217,7 +217,7 @@ pub fn Generator.number_of(self, text: Str) -> Nat? {
   positions = try @reader.split(after_prefix, @walks.length)
   proof reading_decides_text(self, symbols_at(@alphabet.symbols, positions), text, after_prefix)
   walk = try @walks.follow(@alphabet.labels(positions))
-  @walks.number(walk)
+  @walks.number_of(walk)
 }
 
 fn Generator.spell(self, number: Nat) -> Text {

@@ -63,14 +63,16 @@ pub fn Walks.total(self) -> Nat {
 
 // Returns the walk that has this number, which has to be below the total.
 pub fn Walks.at(self, number: Nat) -> List<Step> {
-  claim if number.value() < @count() { @is_walk(result) and @number_of(result) == number.value() }
+  claim if number.value() < @count() {
+    @is_walk(result) and @count_before(result) == number.value()
+  }
 
   var walk = List<Step>(), node = 0, rest = number
   for left in reverse 0..@length {
     invariant is_path(@nodes, walk) and node == end_of(@nodes, walk)
 
     // The steps so far have passed over some walks, and `rest` is how many more to pass over.
-    invariant @number_of(walk) + rest.value() == number.value()
+    invariant @count_before(walk) + rest.value() == number.value()
     invariant if number.value() < @count() { rest.value() < ways(@nodes, node, left) }
 
     step = @choose_step(node, left, edit rest)
@@ -134,12 +136,12 @@ fn find_edge(edges: [Edge], label: Size) -> Size? {
 }
 
 // Returns a walk's number, which is how many walks come before it.
-pub fn Walks.number(self, walk: [Step]) -> Nat {
-  claim if @is_walk(walk) { result.value() == @number_of(walk) }
+pub fn Walks.number_of(self, walk: [Step]) -> Nat {
+  claim if @is_walk(walk) { result.value() == @count_before(walk) }
 
   var number = Nat.zero(), node = 0
   for at, step in walk {
-    invariant node == end_of(@nodes, walk[..at]) and number.value() == @number_of(walk[..at])
+    invariant node == end_of(@nodes, walk[..at]) and number.value() == @count_before(walk[..at])
 
     left = @length - at - 1
     edges = @nodes[node].edges
@@ -369,9 +371,10 @@ spec fn ways_before(nodes: [Node], node: Int, step: Step, left: Int) -> Int {
     + step.choice * ways(nodes, edges[step.edge].target, left)
 }
 
-// A walk's number. For the start of a walk, it's the number of the first walk to start that way.
-pub spec fn Walks.number_of(self, steps: [Step]) -> Int {
+// How many walks come first, which is a walk's number. For the start of a walk, it's the number of
+// the first walk to start that way.
+pub spec fn Walks.count_before(self, steps: [Step]) -> Int {
   last = steps.last() else return 0
   earlier = steps[..steps.size - 1]
-  @number_of(earlier) + ways_before(@nodes, end_of(@nodes, earlier), last, @length - steps.size)
+  @count_before(earlier) + ways_before(@nodes, end_of(@nodes, earlier), last, @length - steps.size)
 }

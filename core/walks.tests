@@ -71,7 +71,7 @@ test "walks through many edges are numbered in the order of their labels" (seed:
       walk = walks.at(Nat.from_u64(u64(number + at)))
       expect walks.labels(walk) == [first, seconds[at]]
       expect walks.follow([first, seconds[at]]) == walk
-      expect walks.number(walk) == Nat.from_u64(u64(number + at))
+      expect walks.number_of(walk) == Nat.from_u64(u64(number + at))
     }
 
     number += seconds.size

@@ -23,7 +23,7 @@ pub proof fn every_valid_string_has_a_number(generator: Generator, symbols: [Tex
 
   valid_symbols_are_counted(generator.walks, generator.rules(), generator.alphabet, symbols)
   walk = states.path_for(generator.walks, generator.alphabet, symbols)
-  number = generator.walks.number_of(walk)
+  number = generator.walks.count_before(walk)
   number_picks_one_walk(generator.walks, number, walk)
 }
 
@@ -86,7 +86,7 @@ proof fn reading_decides_text(generator: Generator, reading: [Text], text: Str, 
   require reading.size <= Size.max_items()
 
   spec walk = core_walks.steps_for(generator.walks.nodes, generator.alphabet.labels_for(reading))
-  spec number = generator.walks.number_of(walk)
+  spec number = generator.walks.count_before(walk)
 
   claim generator.walks.is_walk(walk) == generator.allows(text)
   claim if generator.walks.is_walk(walk) {
@@ -132,7 +132,7 @@ proof fn valid_symbols_are_counted(
 
   spec walk = states.path_for(walks, alphabet, symbols)
 
-  claim walks.is_walk(walk) and 0 <= walks.number_of(walk) < walks.count()
+  claim walks.is_walk(walk) and 0 <= walks.count_before(walk) < walks.count()
   claim states.symbols_of(walks, alphabet, walk) == symbols
 
   validity.readings_agree(rules, symbols)
@@ -141,7 +141,7 @@ proof fn valid_symbols_are_counted(
 }
 
 proof fn number_picks_one_walk(walks: Walks, number: Int, walk: [Step]) {
-  require walks.is_walk(walk), walks.number_of(walk) == number
+  require walks.is_walk(walk), walks.count_before(walk) == number
 
   claim walks.numbered(number) == walk
 

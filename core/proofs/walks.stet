@@ -10,7 +10,7 @@ part of walks
 pub proof fn every_walk_has_a_number(walks: Walks, walk: [Step]) {
   require walks.is_walk(walk)
 
-  claim 0 <= walks.number_of(walk) < walks.count()
+  claim 0 <= walks.count_before(walk) < walks.count()
 
   range_is_in_total(walks, walk)
 }
@@ -18,7 +18,7 @@ pub proof fn every_walk_has_a_number(walks: Walks, walk: [Step]) {
 pub proof fn no_two_walks_share_a_number(walks: Walks, a: [Step], b: [Step]) {
   require walks.is_walk(a), walks.is_walk(b), a != b
 
-  claim walks.number_of(a) != walks.number_of(b)
+  claim walks.count_before(a) != walks.count_before(b)
 
   ranges_are_apart(walks, a, b)
 }
@@ -26,7 +26,8 @@ pub proof fn no_two_walks_share_a_number(walks: Walks, a: [Step], b: [Step]) {
 pub proof fn every_number_has_a_walk(walks: Walks, number: Int) {
   require 0 <= number < walks.count()
 
-  claim walks.is_walk(walks.numbered(number)) and walks.number_of(walks.numbered(number)) == number
+  claim walks.is_walk(walks.numbered(number))
+    and walks.count_before(walks.numbered(number)) == number
 
   number_is_in_range(walks, number, walks.length)
 }
@@ -43,7 +44,7 @@ spec fn Walks.start_of(self, number: Int, size: Int) -> [Step] {
       @nodes,
       edges_of(@nodes, end_of(@nodes, path)),
       @length - size,
-      number - @number_of(path),
+      number - @count_before(path),
     ),
   ]
 }
@@ -62,13 +63,13 @@ proof fn number_is_in_range(walks: Walks, number: Int, size: Int) {
   spec path = walks.start_of(number, size)
 
   claim path.size == size and is_path(walks.nodes, path)
-  claim walks.number_of(path) <= number < walks.range_end(path)
+  claim walks.count_before(path) <= number < walks.range_end(path)
 
   if size > 0 {
     number_is_in_range(walks, number, size - 1)
     before = walks.start_of(number, size - 1)
     edges = edges_of(walks.nodes, end_of(walks.nodes, before))
-    step_has_number(walks.nodes, edges, walks.length - size, number - walks.number_of(before))
+    step_has_number(walks.nodes, edges, walks.length - size, number - walks.count_before(before))
   }
 }
 
@@ -91,13 +92,13 @@ proof fn step_has_number(nodes: [Node], edges: [Edge], left: Int, number: Int) {
 
 // The end of the range of numbers of the walks that start with `path`.
 spec fn Walks.range_end(self, path: [Step]) -> Int {
-  @number_of(path) + ways(@nodes, end_of(@nodes, path), @length - path.size)
+  @count_before(path) + ways(@nodes, end_of(@nodes, path), @length - path.size)
 }
 
 proof fn range_is_in_total(walks: Walks, path: [Step]) {
   require is_path(walks.nodes, path), path.size <= walks.length
 
-  claim 0 <= walks.number_of(path) and walks.range_end(path) <= walks.count()
+  claim 0 <= walks.count_before(path) and walks.range_end(path) <= walks.count()
 
   if path.size > 0 {
     range_is_in_total(walks, path[..path.size - 1])
@@ -109,7 +110,7 @@ proof fn ranges_are_apart(walks: Walks, a: [Step], b: [Step]) {
   require is_path(walks.nodes, a), is_path(walks.nodes, b)
   require a.size == b.size, a.size <= walks.length, a != b
 
-  claim walks.range_end(a) <= walks.number_of(b) or walks.range_end(b) <= walks.number_of(a)
+  claim walks.range_end(a) <= walks.count_before(b) or walks.range_end(b) <= walks.count_before(a)
 
   last = a.size - 1
   if a[..last] == b[..last] {
@@ -128,7 +129,7 @@ proof fn ranges_are_apart(walks: Walks, a: [Step], b: [Step]) {
 proof fn last_step_narrows(walks: Walks, path: [Step]) {
   require is_path(walks.nodes, path), 0 < path.size <= walks.length
 
-  claim walks.number_of(path[..path.size - 1]) <= walks.number_of(path)
+  claim walks.count_before(path[..path.size - 1]) <= walks.count_before(path)
   claim walks.range_end(path) <= walks.range_end(path[..path.size - 1])
 }
 
