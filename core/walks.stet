@@ -18,29 +18,40 @@ pub data Node { depth: Size, is_final: Bool, edges: List<Edge> }
 // One step of a walk: which of the node's edges it takes, and which of that edge's parallel steps.
 pub data Step { edge: Size, choice: Size }
 
-// A node with fewer edges, as any of a password's has, is quick enough to go through.
+// The number of ways to finish from a node by one of its first so many `edges`. A node can have
+// thousands, so a step starts from a subtotal in place of adding them all up. The default is the
+// subtotal of no edges, which every node can start from.
+data Subtotal { edges: Size = 0, ways: Nat = Nat.zero() }
+
+// A node with fewer edges, as any of a password's has, is quick enough without subtotals.
 const many_edges = 128
 
-// The number of ways to finish from a node by one of its first so many `edges`.
-data Subtotal { edges: Size = 0, ways: Nat = Nat.zero() }
+// Each step of a walk needs its own subtotals, so they're further apart in a longer one. Between
+// them, they then have one for so many edges at most, and take much less memory than the edges do.
+const edges_per_subtotal = 5
+
+// Adding up so many edges is only a small part of a step, so closer subtotals would gain little.
+const min_spacing = 30
 
 // `completions[left][node]` is the number of ways to finish from `node` in exactly `left` steps.
 // Each row leaves out the nodes that are too deep to be reached with so many steps to spare.
 //
-// A node can have thousands of edges. So that a step needn't add them all up, `subtotals` has some
-// along the way, in order, for each `(node, left)` where `left` more steps follow the edge.
+// `subtotals[node][left]` has the node's subtotals, in order, where `left` more steps follow the
+// edge. The lists only grow as they're needed, so a graph with no subtotals pays nothing for them.
 pub type Walks {
   pub readonly nodes: List<Node>,
   pub readonly length: Size,
   completions: List<List<Nat>>,
-  subtotals: Map<(Size, Size), List<Subtotal>> = Map(),
+  subtotals: List<List<List<Subtotal>>> = [],
 }
   claim every node in @nodes { are_in_order(node.edges) }
   claim every left, row in @completions {
     every node, count in row { count.value() == ways(@nodes, node, left) }
   }
-  claim every key, subtotals in @subtotals {
-    every subtotal in subtotals { subtotal.is_of(@nodes, edges_of(@nodes, key.0), key.1) }
+  claim every node, rows in @subtotals {
+    every left, row in rows {
+      every subtotal in row { subtotal.is_of(@nodes, edges_of(@nodes, node), left) }
+    }
   }
 
 pub fn Walks.new(take nodes: List<Node>, length: Size) -> Walks {
@@ -75,7 +86,8 @@ pub fn Walks.at(self, number: Nat) -> List<Step> {
     invariant @count_before(walk) + rest.value() == number.value()
     invariant if number.value() < @count() { rest.value() < ways(@nodes, node, left) }
 
-    step = @choose_step(node, left, edit rest)
+    skipped = @skip_edges(node, left, edit rest)
+    step = @choose_step(node, left, skipped, edit rest)
     node = @nodes[node].edges[step.edge].target
     walk.push(step)
   }
@@ -113,7 +125,7 @@ pub fn Walks.follow(self, labels: [Size]) -> List<Step>? {
 
     proof start_is_a_path(@nodes, labels, done + 1)
     edges = @nodes[node].edges
-    at = try find_edge(edges, label)
+    at = try @find_edge(node, @length - done - 1, label)
     walk.push(Step { edge: at, choice: label - edges[at].first_label })
     node = edges[at].target
   }
@@ -121,18 +133,19 @@ pub fn Walks.follow(self, labels: [Size]) -> List<Step>? {
   if walk.size == @length and @nodes[node].is_final { walk } else { none }
 }
 
-fn find_edge(edges: [Edge], label: Size) -> Size? {
-  proved require are_in_order(edges)
+// Returns which of the node's edges has the label, where `left` more steps follow that edge.
+fn Walks.find_edge(self, node: Size, left: Int, label: Size) -> Size? {
+  claim result == edges_of(@nodes, node)
+    .find_where(edge => edge.first_label <= label < edge.first_label + edge.width)
 
-  claim result
-    == edges.find_where(edge => edge.first_label <= label < edge.first_label + edge.width)
-
-  if edges.size < many_edges {
-    return edges.find_where(edge => edge.first_label <= label < edge.first_label + edge.width)
+  edges = @nodes[node].edges
+  start = @last_subtotal(node, left, subtotal => edges[subtotal.edges].first_label <= label)
+  for at in start.edges..edges.size {
+    edge = edges[at]
+    if edge.first_label <= label < edge.first_label + edge.width { return at }
   }
 
-  at = edges.partition_point(edge => edge.first_label + edge.width <= label)
-  if (try edges.get(at)).first_label <= label { at } else { none }
+  none
 }
 
 // Returns a walk's number, which is how many walks come before it.
@@ -167,20 +180,23 @@ fn Walks.add_row(edit self) {
 
     subtotals = @count_subtotals(@nodes[node].edges, left)
     row.push(@count_through(@nodes[node].edges, left, subtotals.last() else Subtotal {}))
-    if not subtotals.is_empty() { @subtotals[(node, left)] = subtotals }
+    if subtotals.is_empty() { continue }
+
+    @subtotals.grow_to(node + 1, [])
+    @subtotals[node].grow_to(left + 1, [])
+    @subtotals[node][left] = subtotals
   }
 
   @completions.push(row)
 }
 
-// Returns a subtotal for every so many edges. Each row has its own, so they're further apart in a
-// longer walk, and then still take much less memory than the edges do.
+// Returns evenly spaced subtotals, or an empty list if the edges are few.
 fn Walks.count_subtotals(self, edges: [Edge], left: Size) -> List<Subtotal> {
   claim every subtotal in result { subtotal.is_of(@nodes, edges, left) }
 
   if edges.size < many_edges { return [] }
 
-  spacing = 5 * max(@length, 6)
+  spacing = max(edges_per_subtotal * @length, min_spacing)
   var subtotals = List<Subtotal>(), end = spacing
   subtotals.reserve(edges.size / spacing)
   while end < edges.size {
@@ -200,12 +216,10 @@ fn Walks.count_subtotals(self, edges: [Edge], left: Size) -> List<Subtotal> {
 inline fn Walks.last_subtotal(
   self,
   node: Size,
-  left: Size,
+  left: Int,
   is_passed: fn(Subtotal) -> Bool,
 ) -> Subtotal {
-  if @nodes[node].edges.size < many_edges { return Subtotal {} }
-
-  subtotals = @subtotals.get((node, left)) else return Subtotal {}
+  subtotals = @subtotals.get(node)?.get(left) else return Subtotal {}
   subtotals[..subtotals.partition_point(is_passed)].last() else Subtotal {}
 }
 
@@ -228,21 +242,36 @@ fn Walks.count_through(self, edges: [Edge], left: Size, take start: Subtotal) ->
   sum
 }
 
-// Takes the number of a way to finish from `node`, in one step and then `left` more. Returns that
-// step, and leaves in `number` the number of the rest.
-fn Walks.choose_step(self, node: Size, left: Size, edit number: Nat) -> Step {
-  claim is_step(@nodes, node, result)
-  claim ways_before(@nodes, node, result, left) + number.value() == (old number).value()
-  claim number.value() < ways(@nodes, target_of(@nodes, node, result), left)
+// Takes the number of a way to finish from `node`, in one step and then `left` more. Returns how
+// many edges a subtotal shows to come before that step, and takes their ways away from `number`.
+fn Walks.skip_edges(self, node: Size, left: Size, edit number: Nat) -> Size {
+  spec edges = edges_of(@nodes, node)
 
-  edges = @nodes[node].edges
+  claim result <= edges.size
+    and ways_through(@nodes, edges[..result], left) + number.value() == (old number).value()
+
   start = @last_subtotal(node, left, subtotal => subtotal.ways.compare(number) <= 0)
   if start.edges > 0 {
     number = number.checked_sub(start.ways) else panic("the number has passed the subtotal")
   }
 
-  for at in start.edges..edges.size {
-    invariant ways_through(@nodes, edges[..at], left) + number.value() == (old number).value()
+  start.edges
+}
+
+// Takes the number of a way to finish from `node`, among those past its `skipped` edges. Returns
+// that way's first step, and leaves in `number` the number of its other `left` steps.
+fn Walks.choose_step(self, node: Size, left: Size, skipped: Size, edit number: Nat) -> Step {
+  proved require skipped <= edges_of(@nodes, node).size
+
+  spec whole = ways_through(@nodes, edges_of(@nodes, node)[..skipped], left) + (old number).value()
+
+  claim is_step(@nodes, node, result)
+  claim ways_before(@nodes, node, result, left) + number.value() == whole
+  claim number.value() < ways(@nodes, target_of(@nodes, node, result), left)
+
+  edges = @nodes[node].edges
+  for at in skipped..edges.size {
+    invariant ways_through(@nodes, edges[..at], left) + number.value() == whole
 
     edge = edges[at]
     onward = @completions[left][edge.target]

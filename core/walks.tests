@@ -39,7 +39,7 @@ test "numbers can be larger than a machine word" {
   expect walks.spelled(Nat.parse_decimal(decimal) else panic("not a number")) == decimal
 }
 
-// Both nodes have enough edges for subtotals and a binary search. Some labels have no edge, and in
+// Both nodes nearly always have enough edges for subtotals. Some labels have no edge, and in
 // the last step, long stretches of edges have no way to finish.
 test "walks through many edges are numbered in the order of their labels" (seed: Int) {
   set_time_limit(120s)
