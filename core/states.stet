@@ -73,8 +73,8 @@ pub fn graph(rules: Rules, alphabet: Alphabet) -> List<Node> {
   search.nodes
 }
 
-// Returns a node's edges, and adds the states that they're the first to reach. Counting takes 2%
-// more instructions if this isn't inlined.
+// Returns a node's edges, and adds the states that they're the first to reach. Counting is a
+// little slower if this isn't inlined.
 inline fn Search.edges_from(edit self, node: Size, rules: Rules, alphabet: Alphabet) -> List<Edge> {
   proved require alphabet.fits(rules), alphabet.is_ready(), @is_in_order(rules, alphabet)
   proved require node < @nodes.size,
@@ -212,26 +212,28 @@ fn State.after(
       and @is_before(next, group, times, rules)
   }
 
-  var next = State { ..self, context, expansion }
+  var repeat = @repeat
   if breakable(rules.max_repeat, rules.length) is some(limit) {
     if times > limit { return none }
-    next.repeat = Repeat { group_start: group.start, times }
+    repeat = Repeat { group_start: group.start, times }
   }
 
+  // This runs for every edge, and copying the slices is quicker than copying the whole state.
+  var missing = copy @missing[..], runs = copy @runs[..]
   for at, class in rules.classes {
     if not group.is_in[at] {
-      next.runs[at] = 0
+      runs[at] = 0
       continue
     }
 
-    if next.missing[at] > 0 { next.missing[at] -= 1 }
+    if missing[at] > 0 { missing[at] -= 1 }
     if breakable(class.max_run, rules.length) is some(limit) {
-      if next.runs[at] == limit { return none }
-      next.runs[at] += 1
+      if runs[at] == limit { return none }
+      runs[at] += 1
     }
   }
 
-  next
+  State { missing, runs, repeat, context, expansion }
 }
 
 // Returns a limit on runs, unless strings are too short to break it. It would only add states.
