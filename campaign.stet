@@ -131,7 +131,7 @@ fn Campaign.issue(edit self, ranks: [Nat]) -> List<Text> {
   proof ranks_agree(self, @generator.count())
   numbers = ranks.map(rank => @numbers.at(rank))
 
-  // With `map`, a constant's proof would need `spell` never to panic.
+  // This isn't a `map`, since `spell` may panic (MAINTAINING.md, "Constants").
   var batch = List<Text>()
   for done, number in numbers {
     invariant batch.size == done and every at, text in batch {

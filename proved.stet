@@ -1,7 +1,9 @@
-// Laws about the caller's source of random bytes, and about constants. No code imports this file.
+// Laws about the caller's source of random bytes. No code imports this file.
 //
 // A function can't name the calls of a closure that it's given. So these pass one that calls a
 // port, and then their claims see every use of the source, wherever in the package it's made.
+
+part core/proofs/constants
 
 import big { Nat }
 import ./core/sampling { attempt_size, candidate }
@@ -157,20 +159,4 @@ spec fn is_picked_by_source(total: Int, pick: Int) -> Bool {
 spec fn has_own_answer(total: Int) -> Bool {
   left_to_pick(total) == 1
     or after sampling.Deck.swap_remove(_, _) returned _ { Source.bytes called }
-}
-
-// A constant has to meet its type's claims, so a program that has one proves the code that works it
-// out, apart from the code that it runs. Between them, these make each call that can build or
-// change one of our types. So a proof that only holds at run time fails here, and not in someone's
-// release.
-
-pub const constant_generator =
-  Generator(Rules { length: 4, classes: [Class { symbols: characters("0123456789") }] })
-
-pub const constant_campaign: Campaign = campaign_after_draws(constant_generator)
-
-fn campaign_after_draws(generator: Generator) -> Campaign {
-  var campaign = Campaign(generator, generator.draw_batch(2, size => List.filled(size, 0)))
-  _ = campaign.draw(size => List.filled(size, 0))
-  campaign
 }

@@ -255,7 +255,7 @@ fn Filter.group_by_effect(self, context: Context, group: [Symbol]) -> Map<Contex
       and every symbol in members { @has_effect(context, symbol.search_form.bytes, effect) }
   }
 
-  // With `group_by`, a constant's proof would need `after` never to panic.
+  // This isn't a `group_by`, since `after` may panic (MAINTAINING.md, "Constants").
   var parts = Map<Context?, List<Symbol>>()
   for at, symbol in group {
     invariant every text: Text {

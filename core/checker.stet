@@ -28,7 +28,7 @@ pub type Checker {
 pub fn Checker.new(take rules: Rules) -> Checker {
   claim result.rules == old rules
 
-  // With `map`, a constant's proof takes a long search, which an importer's prover may give up on.
+  // This isn't a `map`, which takes too long to prove (MAINTAINING.md, "Importers").
   var members = List<Set<Text>>()
   for done, class in rules.classes {
     invariant members.size == done and every at, listed in rules.classes[..done] {

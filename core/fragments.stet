@@ -160,7 +160,7 @@ fn Matcher.add_child(edit self, parent: Context, byte: u8, ends_fragment: Bool) 
   @nodes[parent].bytes.push(byte)
   @nodes[parent].children.push(child)
 
-  // These steps keep the search short enough for an importer, who doesn't get proofs/found.
+  // This shortens the proof (MAINTAINING.md, "Importers").
   proof child_keeps_tree(old self, self, parent, byte, child)
   child
 }

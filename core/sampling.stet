@@ -91,8 +91,8 @@ pub fn distinct_below<E>(
 // The numbers that haven't been drawn, as in a Fisher-Yates shuffle. There may be too many to list,
 // so each position below `size` holds its own number, unless `moved` says otherwise.
 //
-// A constant's proof can't use the invariants of a loop that counts calls, so what it needs to know
-// about the `drawn` numbers is claimed here.
+// The facts about the `drawn` numbers are claimed here, and not in the loop of `distinct_below`,
+// since that loop counts calls (MAINTAINING.md, "Constants").
 type Deck { size: Nat, moved: Map<Nat, Nat>, drawn: List<Nat> }
   // No number is in the deck twice.
   claim every a: Nat {

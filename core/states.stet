@@ -114,7 +114,7 @@ inline fn Search.edges_from(edit self, node: Size, rules: Rules, alphabet: Alpha
       spec earlier = edges
       add_edge(edit edges, edge)
 
-      // This keeps the search short enough for an importer, who doesn't get proofs/found.
+      // This shortens the proof (MAINTAINING.md, "Importers").
       proof added_edge_fits(self, node, earlier, edge, edges, rules, alphabet)
     }
   }

@@ -100,7 +100,7 @@ proof fn one_copy_is_distinct(rules: Rules, symbols: [Text]) {
 
   // A symbol that's there has a copy.
   prove every symbol in symbols { symbols.count_of(symbol) == 1 } by {
-    // Without this, an importer's prover may miss it.
+    // This shortens the proof (MAINTAINING.md, "Importers").
     count_of_positive(symbols, symbol)
   }
 
@@ -108,7 +108,7 @@ proof fn one_copy_is_distinct(rules: Rules, symbols: [Text]) {
   prove every i in 0..symbols.size {
     every j in 0..i { symbols[i] != symbols[j] }
   } by {
-    // The same goes for this.
+    // This shortens the proof (MAINTAINING.md, "Importers").
     if symbols[i] == symbols[j] { repeat_has_two_copies(symbols, j, i) }
   }
 }
@@ -120,7 +120,7 @@ proof fn repeat_has_two_copies(symbols: [Text], first: Int, second: Int) {
 
   // Each side of `second` has one.
   prove symbols.count_of(symbols[first]) >= 2 by {
-    // Pruning would drop these steps, but an importer's prover may need them.
+    // These steps shorten the proof (MAINTAINING.md, "Importers").
     (before, after) = (symbols[..second], symbols[second..])
     prove before[first] == symbols[first] and after[0] == symbols[first]
     count_of_positive(before, symbols[first])

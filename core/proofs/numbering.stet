@@ -101,7 +101,7 @@ proof fn reading_decides_text(generator: Generator, reading: [Text], text: Str, 
     number_picks_one_walk(walks, number, walk)
     every_number_has_a_valid_string(generator, number)
 
-    // Without this, an importer's prover may miss it.
+    // This shortens the proof (MAINTAINING.md, "Importers").
     valid_spelling_is_allowed(generator, reading, text)
   }
 
