@@ -1,12 +1,39 @@
 # randomstrings
-Draws codes and passphrases uniformly from all those that meet your rules. Forcing a required digit
-into a code afterward makes some codes likelier than others. This package instead counts the valid
-strings exactly, and uses your random bytes to pick one by its number.
+This Stet package draws random codes and passphrases that meet your rules, such as voucher codes that
+must have two digits and mustn't spell a rude word. Every string that meets the rules is equally
+likely. Forcing a required digit into a code afterward would make some codes likelier than others, so
+the package instead counts the valid strings exactly, and uses your random bytes to pick among them.
 
-Add it to a program with `stet add PATH/TO/THIS/FOLDER local/randomstrings`, and then:
+## Draw a batch of codes
+Add the package to your program with `stet add PATH/TO/THIS/FOLDER local/randomstrings`. This program
+then prints five different codes. Each has eight characters, of which at least two are digits.
 
 ```stet
-import local/randomstrings { Campaign, Class, Generator, Rules, characters }
+import local/randomstrings { Class, Generator, Rules, characters }
+
+fn main() {
+  letters = Class { symbols: characters("ABCDEFGHJKLMNPQRSTUVWXYZ") }
+  digits = Class { symbols: characters("23456789"), min_count: 2 }
+  generator = Generator(Rules { length: 8, classes: [letters, digits] })
+
+  for code in generator.draw_batch(5, size => Random.bytes(size)) {
+    Console.print(code)  // such as 7K2M9PQ4
+  }
+}
+```
+
+`Generator(rules)` does the counting, which is the slow step, so keep the generator for later draws.
+The closure supplies the random bytes.
+
+One batch never has a duplicate, but two batches may share a code. If you'll need more codes later,
+use a [campaign](#campaigns).
+
+## State your rules
+These vouchers also have a prefix, limits on runs and repeats, and forbidden fragments. The generator
+tells you how many there are, and how likely a duplicate would be if you drew 100,000 one at a time.
+
+```stet
+import local/randomstrings { Class, Generator, Rules, characters }
 
 fn main() {
   vouchers = Generator(Rules {
@@ -21,41 +48,41 @@ fn main() {
     ignore_case: true,
   })
 
-  Console.print("{vouchers.total()}")  // 401867124088
-  Console.print(vouchers.collision_risk(100_000).to_fixed(4))  // 0.0124
-  var issued = vouchers.draw_batch(5, size => Random.bytes(size))
-
-  // Months later, top up from all the codes that you've stored, and none is issued again.
-  var campaign = Campaign(vouchers, issued)
-  for entry in campaign.invalid_entries() { Console.print("not a voucher: {entry}") }
-  issued += campaign.draw_batch(3, size => Random.bytes(size))
-  Console.print("{campaign.remaining()}")  // 401867124080
-  for code in issued { Console.print(code) }  // such as SPRING-7K2M9PQ4
-
-  // A real passphrase needs a list of thousands.
-  words = Class { symbols: ["acorn", "badger", "cedar", "dune"] }
-  phrases = Generator(Rules { length: 6, classes: [words], separator: "-", max_repeat: 1 })
-  Console.print(phrases.draw(size => Random.bytes(size)))
+  Console.print("{vouchers.total()}")  // prints 401867124088
+  Console.print(vouchers.collision_risk(100_000).to_fixed(4))  // prints 0.0124
+  Console.print(vouchers.draw(size => Random.bytes(size)))  // such as SPRING-7K2M9PQ4
 }
 ```
 
-If your rules are fixed, you can keep the generator in a constant, as in
-`const pins = Generator(Rules { … })`. It's then counted when your program is built.
+A *symbol* can be any text, so a passphrase is a string whose symbols are words.
 
-[demo/main.stet](demo/main.stet) is a longer program. Build it with `stet build demo/main.stet -o tmp/demo`.
+```stet
+import local/randomstrings { Class, Generator, Rules }
 
-## Rules
+fn main() {
+  // A real passphrase needs a list of thousands.
+  words = Class { symbols: ["acorn", "badger", "cedar", "dune"] }
+  phrases = Generator(Rules { length: 4, classes: [words], separator: "-", max_repeat: 1 })
+  Console.print(phrases.draw(size => Random.bytes(size)))  // such as dune-acorn-cedar-acorn
+}
+```
+
+[demo/main.stet](demo/main.stet) is a longer program, which you can run in this folder with
+`stet run demo/main.stet`.
+
+Only `length` and `classes` are required.
+
 | Field | What it means |
 |-|-|
-| `length` | The number of symbols. A symbol is any text, such as a character or a word. |
-| `classes` | Where the symbols come from. Classes may overlap: a shared symbol counts toward each, and is no likelier for it. |
-| A class's `min_count` | The fewest of its symbols in a string. |
-| A class's `max_run` | The most of its symbols in a row. With 0 they never appear, which is a way to drop look-alikes. |
-| `max_repeat` | The most times in a row that any one symbol appears. |
-| `prefix` | What every string begins with, exactly as you wrote it, with no separator after it. It's empty unless you give one. It isn't made of symbols, so it needn't be in any class, and doesn't count toward the length, a minimum, a run or a repeat. |
-| `separator` | What goes between symbols. It doesn't count toward the length, or break a run. |
-| `forbidden` | Fragments that appear nowhere in the text, even inside a word or the prefix, or across a separator or the prefix's end. |
-| `ignore_case` | Forbids those fragments in any case, letter for letter, so ß doesn't match SS. Without it, they have to match exactly. |
+| `length` | Every string has this many symbols. |
+| `classes` | Every symbol comes from one of these. Classes may overlap: a shared symbol counts toward each, and is no likelier for it. |
+| A class's `min_count` | A string has at least this many of the class's symbols. |
+| A class's `max_run` | A string has at most this many of the class's symbols in a row, so `382` is a run of three digits. With 0 they never appear, which is a way to drop look-alikes. |
+| `max_repeat` | No one symbol appears more than this many times in a row, so `777` needs a limit of at least 3. |
+| `prefix` | Every string begins with this, exactly as you wrote it, with no separator after it. It isn't made of symbols, so it needn't be in any class, and doesn't count toward the length, a minimum, a run or a repeat. |
+| `separator` | This goes between symbols. It doesn't count toward the length, or break a run. |
+| `forbidden` | These fragments appear nowhere in the text, even inside a word or the prefix, or across a separator or the prefix's end. |
+| `ignore_case` | This forbids the fragments in any case, letter for letter, so ß doesn't match SS. Without it, they have to match exactly. |
 
 Every call gives and takes the whole text, with its prefix, and so does a campaign. The prefix has to
 match byte for byte, even with `ignore_case`. Only a refusal for spelling a text in two ways shows
@@ -65,20 +92,9 @@ that text without it.
 followed by `AD`. The strings that are left are numbered from 0, in the order that they have without
 a prefix. A prefix that contains a fragment by itself, as `BADGE-` does, is refused.
 
-## Calls
-| Call | What it returns |
-|-|-|
-| `Generator(rules)` | The counted strings. It fails with a `RulesError`, as below. |
-| `total()` | The exact number of valid strings, as a `big.Nat`. |
-| `draw(random_bytes)` | One string. |
-| `draw_batch(count, random_bytes)` | So many different strings. It fails with `TooFewStrings` if there aren't enough. Separate batches may share strings, unless they come from a campaign. |
-| `collision_risk(count)` | The chance that so many strings hold a duplicate if each is drawn on its own. For several batches, their combined size gives an upper bound. |
-| `string_at(number)` | The string that has this number, from 0 up to the total, or none past the end. |
-| `number_of(text)` | That string's number, or none if the text isn't a valid string. The match is exact, even with `ignore_case`, and nothing is trimmed. |
+`Generator(rules)` fails with a `RulesError` for the first of these reasons that applies:
 
-Rules are refused for the first of these reasons that applies:
-
-| `RulesError` | When |
+| `RulesError` | Why the rules were refused |
 |-|-|
 | `:empty_symbol` | A symbol is empty. |
 | `:empty_fragment` | A forbidden fragment is empty. |
@@ -86,32 +102,69 @@ Rules are refused for the first of these reasons that applies:
 | `:fragment_in_prefix(fragment)` | The prefix by itself contains this fragment, which is given as you wrote it. If there are several, it's the first in your list. |
 | `:nothing_allowed` | No string meets all of the rules. |
 
+## What a generator does
+| Call | What it does |
+|-|-|
+| `total()` | It returns the exact number of valid strings, as a `big.Nat`. |
+| `draw(random_bytes)` | It returns one string. |
+| `draw_batch(count, random_bytes)` | It returns `count` different strings, or fails with `TooFewStrings` if there aren't enough. |
+| `collision_risk(count)` | It returns the chance that `count` strings hold a duplicate, if each is drawn on its own from all the valid ones. For several batches, their combined size gives an upper bound. |
+| `string_at(number)` | It returns the string that has this number, or none past the end. The strings are numbered from 0. |
+| `number_of(text)` | It returns that string's number, or none if the text isn't a valid string. The match is exact, even with `ignore_case`, and nothing is trimmed. |
+
 `random_bytes` is a closure that returns as many bytes as it's asked for. The package has no other
 source of chance, so the strings are as hard to guess as those bytes. If the closure fails, its
 failure reaches you, and if it misbehaves you get a `SourceError`. A draw doesn't take constant time.
 
+If your rules are fixed, you can keep the generator in a constant, as the next example does. Its
+strings are then counted when your program is built.
+
 ## Campaigns
-A campaign draws only the strings that haven't been issued. It saves nothing, so store each string
-before you hand it out. After a restart, a campaign started from all of them goes on exactly as the
-old one would have.
+A campaign draws only the strings that haven't been issued. Start it from all the codes that you've
+stored, and none of them is issued again.
+
+```stet
+import local/randomstrings { Campaign, Class, Generator, Rules, characters }
+
+const pins = Generator(Rules { length: 4, classes: [Class { symbols: characters("0123456789") }] })
+
+fn main() {
+  // A real program would read these from where it stored them.
+  var issued: List<Text> = ["0420", "7731", "9058"]
+
+  var campaign = Campaign(pins, issued)
+  for entry in campaign.invalid_entries() { Console.print("not a PIN: {entry}") }
+
+  issued += campaign.draw_batch(2, size => Random.bytes(size))
+  Console.print("{issued.size} issued, {campaign.remaining()} left")  // prints 5 issued, 9995 left
+}
+```
+
+**A campaign saves nothing,** so store each string before you hand it out. After a restart, a campaign
+started from all of them goes on exactly as the old one would have.
+
+**Check `invalid_entries()`.** A code that you list without its prefix, or with a stray space, takes
+nothing away, so the campaign can issue it again.
 
 **Two campaigns running at once know nothing of each other,** and may issue the same string. That
 includes a copy of a campaign, so pass yours around with `edit`. Nor does a generator know of its
 campaigns, or they of its own draws.
 
-| Call | What it returns |
+| Call | What it does |
 |-|-|
-| `Campaign(generator, issued)` | A campaign that starts from these texts, in any order. A repeated one counts once, and one that isn't a valid string takes nothing away. It can't fail. |
-| `invalid_entries()` | The listed texts that aren't valid strings, each once, in the order first listed. |
-| `remaining()` | The exact number of strings that remain, as a `big.Nat`. |
-| `is_issued(text)` | Whether this is a valid string that was listed or drawn. |
-| `draw(random_bytes)` | One remaining string, which then counts as issued. |
-| `draw_batch(count, random_bytes)` | So many of them. |
+| `Campaign(generator, issued)` | It starts a campaign from these texts, in any order. A repeated one counts once, and one that isn't a valid string takes nothing away. It takes no random bytes, and can't fail. |
+| `invalid_entries()` | It returns the listed texts that aren't valid strings, each once, in the order first listed. |
+| `remaining()` | It returns the exact number of strings that remain, as a `big.Nat`. |
+| `is_issued(text)` | It returns whether this is a valid string that was listed or drawn. |
+| `draw(random_bytes)` | It returns one remaining string, which then counts as issued. |
+| `draw_batch(count, random_bytes)` | It does the same for `count` different strings. |
 
 If too few remain, either draw fails with `TooFewRemaining { remaining, requested }` before it calls
 your source. A request that fails for any reason leaves the campaign as it was.
 
-## Time and memory
+## Limits on time and memory
+**The package sets no limit on counting, so bound any rules that come from strangers.**
+
 Counting is done once, in `Generator(rules)`. With 500 forbidden fragments, it takes milliseconds for
 voucher codes, or for passphrases from 7,776 words with a separator that no fragment contains. A
 million such strings take 5 to 10 seconds.
@@ -130,20 +183,24 @@ the prefix, and 1 second if they all have it.
 The work grows with the combinations of minimum counts, runs and fragments, and the memory also grows
 with the square of the length. A 20-character password with four classes, a minimum and a run limit
 on each, and 500 fragments takes about 4 seconds to count. Dozens of classes with minimums won't fit
-in memory. The package sets no limit, so bound any rules that come from strangers. But if any one
-class's `min_count` is more than the length, the rules are refused at once, however large the numbers.
+in memory. But if any one class's `min_count` is more than the length, the rules are refused without
+counting, however large the numbers.
 
 Starting a campaign from a million of the vouchers above, and then drawing 100,000 and 1,000 single
 ones, takes about 4 seconds. A draw never retries for a string that's been issued. It searches the
 issued ones, which takes some tens of microseconds among a million, however many or few remain. A
 campaign owns its generator, so it gets a copy if you go on using yours.
 
-## How far you can rely on it
+When you prove or release your own program, Stet proves some of the package's claims again. That takes
+about a minute the first time.
+
+## What is proved, and what is only tested
 A draw turns your source's bytes into a number, and returns the string that has that number. Bytes
 whose number is too large are *out of range*, and it asks again. A string is *valid* if it meets every
 rule, as [core/validity.stet](core/validity.stet) defines that.
 
-**Proved,** for rules of any size:
+### What is proved
+These hold for rules of any size.
 - **Every string that you get is valid.** It begins with your prefix, has no forbidden fragment
   anywhere in its whole text, and can be looked up just as you got it.
 - **The total is exact.** Each valid string has just one number below it, and each of those numbers
@@ -172,32 +229,34 @@ rule, as [core/validity.stet](core/validity.stet) defines that.
   ([core/proofs/issuing.stet](core/proofs/issuing.stet)).
 - The risk of a collision is 0 for fewer than two strings, and 1 for more than the total.
 
-**Where the proofs stop:**
+### Where the proofs stop
 - Texts are the same only if their bytes are, apart from `ignore_case` for fragments. So a batch may
   hold codes that differ only in case, and forbidding `é` doesn't forbid `e` with a combining accent.
 - A campaign knows only its own list and its own draws. It can issue a code again if you listed it
   without its prefix or with a stray space, so check `invalid_entries()`. It can also issue one that
   its generator, another campaign or a copy has drawn.
-- They don't show that a call returns. It could still panic, run out of memory or take too long.
+- The proofs don't show that a call returns. It could still panic, run out of memory or take too long.
 - They count the ways to get each result. That equal counts make equal chances, if the bytes are fair
   and independent, is the usual argument and isn't checked by the prover.
 - They take Stet's `big` numbers and Unicode case folding as given.
 
-**Also checked on every call,** where a bug would cause a panic:
-- Each string meets every rule. That check is proved to pass exactly the strings that do.
-- A generator's batch has no duplicates.
+### What is also checked on every call
+If either check failed, the call would panic.
+- Each string is checked against every rule. That check is proved to pass exactly the valid strings.
+- A generator's batch is checked for duplicates.
 
-**Only tested:**
-- That calls return. Small rules are compared with a model that tries every sequence, longer ones are
-  drawn from, and a script runs rules of real size against known totals.
-- How long calls take, and that an impossible minimum is refused quickly at any length.
-- That `ignore_case` and `characters` treat Unicode as you'd expect, on a few examples.
-- That a prefix keeps the order of the strings, and that rules draw what they always have, on a few
-  examples.
-- That a restarted campaign draws what the old one would have, and the list of invalid entries.
-- When a campaign gives a `SourceError`.
-- Every other risk of a collision, against the plain product and a calculation to 400 digits.
+### What is only tested
+- Only tests show that calls return. Small rules are compared with a model that tries every sequence,
+  longer ones are drawn from, and a script runs rules of real size against known totals.
+- Scripts time the calls, and tests show that an impossible minimum is refused quickly at any length.
+- A few examples show that `ignore_case` and `characters` treat Unicode as you'd expect.
+- Tests show that a prefix keeps the order of the strings. A few examples show that strings keep their
+  numbers from one version to the next, and that the same bytes still draw the same strings.
+- Tests show that a restarted campaign draws what the old one would have. They also cover its list of
+  invalid entries, and when it gives a `SourceError`.
+- A risk of a collision, apart from the two proved cases, is only tested, against the plain product
+  and a calculation to 400 digits.
 
-A program that imports the package proves some of these claims again, which takes about a minute the
-first time. After you change a proof, run [slow/importer.sh](slow/importer.sh) and
-[slow/constant.sh](slow/constant.sh) to see that it still can.
+## For maintainers
+[MAINTAINING.md](MAINTAINING.md) says where things are, how to check a change, and what the proofs
+need. [NOTES.md](NOTES.md) has the rules that a change has to keep.
