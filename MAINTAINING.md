@@ -35,8 +35,8 @@ long searches that are saved in proofs/found/, and its plain `stet prove` gives 
 gate does. So some proofs have steps that the gate doesn't need, and some code has a loop with an
 invariant in place of a `map`.
 
-Give such a step a comment, or `stet prove --prune` will remove it. Only the scripts in slow/ show
-whether an importer needs it.
+`stet prove --prune` keeps a step that has a comment, but not the others in its block, so read its
+diff and put those back. Only the scripts in slow/ show whether an importer needs a step.
 
 ### Constants
 An importer may keep a generator or a campaign in a constant, which is worked out when their program

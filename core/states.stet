@@ -89,17 +89,11 @@ inline fn Search.edges_from(edit self, node: Size, rules: Rules, alphabet: Alpha
   depth = @nodes[node].depth + 1
   var edges = List<Edge>()
   for at, group in alphabet.groups {
-    invariant @has_grown_from(old self) and (old @nodes).is_prefix_of(@nodes)
-    invariant @is_in_order(rules, alphabet) and @is_no_deeper_than(depth)
     invariant @fits_edges(node, edges, labels_before(alphabet.groups, at), rules, alphabet)
 
-    prove group.start == labels_before(alphabet.groups, at)
-      and group.size > 0
-      and group.is_in.size == rules.classes.size
     var label = group.start
     while label < group.start + group.size {
       invariant group.start <= label <= group.start + group.size
-      invariant @has_grown_from(old self) and (old @nodes).is_prefix_of(@nodes)
       invariant @is_in_order(rules, alphabet) and @is_no_deeper_than(depth)
       invariant @fits_edges(node, edges, label, rules, alphabet)
 

@@ -120,7 +120,7 @@ proof fn repeat_has_two_copies(symbols: [Text], first: Int, second: Int) {
 
   // Each side of `second` has one.
   prove symbols.count_of(symbols[first]) >= 2 by {
-    // These steps shorten the proof (MAINTAINING.md, "Importers").
+    // Pruning drops these steps, but they shorten the proof (MAINTAINING.md, "Importers").
     (before, after) = (symbols[..second], symbols[second..])
     prove before[first] == symbols[first] and after[0] == symbols[first]
     count_of_positive(before, symbols[first])

@@ -206,7 +206,6 @@ proof fn pair_does_not_clash(
 
       // The shorter first piece starts the longer one, so the search began with these two.
       same_start(behind[0].bytes, behind[1..].join(""), ahead[0].bytes, ahead[1..].join(""))
-      prove has_start(all, behind[0], ahead[0])
       prove every readings in all {
         not readings.can_end_with(ahead[1..], behind[1..], pieces, goal)
       } by {
