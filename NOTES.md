@@ -7,8 +7,8 @@
 3. The number of possible strings is exact, however large it is, and so is the number remaining.
 4. A batch has as many strings as I asked for, and no two are the same.
 5. A campaign never gives me a string that I listed or that it gave before.
-6. I'm refused for too few strings exactly when my rules allow none, or when I ask for more than they
-   allow or than remain. That's before any of my random bits are used.
+6. If my rules allow nothing, or I ask for more strings than they allow or than remain, I'm refused
+   before any of my random bits are used. I'm only told that there are none, or too few, if that's so.
 7. Apart from the refusals that come first, I'm told that my prefix contains a forbidden fragment
    exactly when it does, and the fragment named is one of mine that's in it.
 8. The risk of a collision is right even when it's tiny, or the batch is huge.

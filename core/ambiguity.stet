@@ -2,9 +2,9 @@
 // Such a text would be counted twice, be twice as likely, and could appear twice in a batch.
 //
 // This is the Sardinas-Patterson test. It grows two readings that start differently, always adding
-// to the one that's behind, to see if they can end together. The one search has two goals. The
-// exact one gives the answer, but its time can grow with the length. So for a great length, the
-// looser one is tried first, and if even that finds nothing, there's nothing to find.
+// to the one that's behind, to see if they can end together. The one search has two goals.
+// `same_number` gives the answer, but its time can grow with the length. So past `long_length`,
+// `any_numbers` is tried first, and if even that finds nothing, there's nothing to find.
 
 part proofs/ambiguity
 

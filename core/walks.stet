@@ -26,11 +26,12 @@ data Subtotal { edges: Size = 0, ways: Nat = Nat.zero() }
 // A node with fewer edges, as any of a password's has, is quick enough without subtotals.
 const many_edges = 128
 
-// Each step of a walk needs its own subtotals, so they're further apart in a longer one. Between
-// them, they then have one for so many edges at most, and take much less memory than the edges do.
+// Each step of a walk needs its own subtotals, so they're further apart in a longer one. Over all
+// the steps, a node then has at most one for every five edges, which take much more memory than it
+// does.
 const edges_per_subtotal = 5
 
-// Adding up so many edges is only a small part of a step, so closer subtotals would gain little.
+// Adding up thirty edges is only a small part of a step, so closer subtotals would gain little.
 const min_spacing = 30
 
 // `completions[left][node]` is the number of ways to finish from `node` in exactly `left` steps.
